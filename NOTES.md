@@ -1,0 +1,23 @@
+# Notes
+
+## Open questions about the spec
+- **What does collapsing do with a repeated key that has no rule?** A map has room for one value,
+  joining is forbidden and dropping a value would be a silent loss. So it's reported as an offending
+  repeat, with a reason that tells it from a repeat of a single key.
+- **When do the rules apply?** The spec wants every field kept, and also duplicates replaced, joined
+  or refused. So `add` never looks at the rules, and they apply only when the caller passes them, to
+  `put` for one field or to `collapse` for all.
+- **Which value wins when a key's rule is to replace?** The latest, in the place of the first, as
+  with setting a key.
+- **Do keys ignore case, as header names do?** No, since the names in a form don't. Keys are compared
+  with `==`, so a caller who reads headers has to lower their case first.
+
+## Rules that must always hold
+1. Every field that I add is kept, in the order I added it, until I remove or replace it.
+2. Looking up a key gives me that key's values, all of them and in order, whatever edits came before.
+3. Editing one key never disturbs the other fields or their relative order.
+4. Setting a key replaces its first occurrence in place and removes the rest.
+5. Collapsing never joins the values of a key that I didn't declare joinable.
+6. Collapsing never loses a value unless I declared its key replaceable. It gives me a map with every
+   key, or else names every offending repeat.
+7. A field that's refused changes nothing.
