@@ -3,6 +3,8 @@
 
 pub module
 
+const stale_index = "the index only has slots that hold a field"
+
 pub data Field<K, V> { key: K, value: V }
 
 // Keys are compared with `==`, so lower the case of header names before you pass them.
@@ -13,6 +15,15 @@ pub type Fields<K: Key + Copy + Owned, V: Owned> {
   index: Map<K, Deque<Size>>,
   // The number of fields, counting every repeat.
   pub readonly size: Size,
+}
+
+// Two collections are equal if they have the same fields in the same order, wherever their gaps
+// are.
+pub Fields<K, V: Equal> is Equal {
+  fn equals(self, other: Self) -> Bool {
+    var others = other.iter()
+    @size == other.size and @iter().all(field => others.next() == field)
+  }
 }
 
 pub fn Fields.new() -> Fields<K, V> { Fields { slots: [], index: Map(), size: 0 } }
@@ -30,20 +41,88 @@ pub fn Fields.add(edit self, take key: K, take value: V) {
   @size += 1
 }
 
+// Replaces a key's first occurrence in place and removes the rest. If the key is absent, it's added
+// at the end.
+pub fn Fields.set(edit self, take key: K, take value: V) {
+  edit positions = @index.get(key) else return @add(key, value)
+  while positions.size > 1 {
+    @slots[positions.remove(positions.size - 1)] = none
+    @size -= 1
+  }
+
+  @slots[positions[0]] = Field { key, value }
+  @compact_if_sparse()
+}
+
+// Replaces the value of a key's nth occurrence, counting from 0, and returns the old one. If
+// there's no such occurrence, it changes nothing and returns none.
+pub fn Fields.replace_nth(edit self, key: K, n: Int, take value: V) -> V? {
+  edit field = @slots[try @position(key, n)] else panic(stale_index)
+  replace(edit field.value, value)
+}
+
+// Changes the value of a key's nth occurrence in place. Returns false if there isn't one.
+pub fn Fields.edit_nth(edit self, key: K, n: Int, change: fn(edit V)) -> Bool {
+  at = @position(key, n) else return false
+  edit field = @slots[at] else panic(stale_index)
+  change(edit field.value)
+  true
+}
+
+// Removes a key's nth occurrence and returns its value, or returns none if there isn't one. The
+// key's later occurrences are then numbered one lower.
+pub fn Fields.remove_nth(edit self, key: K, n: Int) -> V? {
+  edit positions = try @index.get(key)
+  if not 0 <= n < positions.size { return none }
+  field = @slots[positions.remove(n)].take() else panic(stale_index)
+  if positions.is_empty() { @index.swap_remove(key) }
+  @size -= 1
+  @compact_if_sparse()
+  field.value
+}
+
+// Removes every occurrence of a key, and returns their values in order.
+pub fn Fields.remove(edit self, key: K) -> ignorable List<V> {
+  var values = List<V>()
+  positions = @index.swap_remove(key) else return values
+  for at in positions {
+    field = @slots[at].take() else panic(stale_index)
+    values.push(field.value)
+    @size -= 1
+  }
+
+  @compact_if_sparse()
+  values
+}
+
+// Removes the fields for which keep returns false, in one pass.
+pub fn Fields.retain(edit self, keep: fn(Field<K, V>) -> Bool) {
+  before = replace(edit self, Fields.new())
+  for slot in take before.slots {
+    if take slot is some(field) and keep(field) { @add(field.key, field.value) }
+  }
+}
+
+// A removal leaves a gap, since closing it would move every later field. The gaps are closed once
+// they outnumber the fields, which spreads the cost over the removals that made them.
+fn Fields.compact_if_sparse(edit self) {
+  if @slots.size - @size > @size { @retain(_ => true) }
+}
+
 pub fn Fields.is_empty(self) -> Bool { @size == 0 }
 
-pub fn Fields.has(self, key: read K) -> Bool { @index.has(key) }
+pub fn Fields.has(self, key: K) -> Bool { @index.has(key) }
 
 // Returns how many times a key occurs.
-pub fn Fields.count(self, key: read K) -> Size { @index.get(key)?.size else 0 }
+pub fn Fields.count(self, key: K) -> Size { @index.get(key)?.size else 0 }
 
-pub fn Fields.first(self, key: read K) -> read V? {
+pub fn Fields.first(self, key: K) -> read V? {
   from self
 
   @nth(key, 0)
 }
 
-pub fn Fields.last(self, key: read K) -> read V? {
+pub fn Fields.last(self, key: K) -> read V? {
   from self
 
   positions = try @index.get(key)
@@ -51,14 +130,14 @@ pub fn Fields.last(self, key: read K) -> read V? {
 }
 
 // Returns the value of a key's nth occurrence, counting from 0, or none if there isn't one.
-pub fn Fields.nth(self, key: read K, n: Int) -> read V? {
+pub fn Fields.nth(self, key: K, n: Int) -> read V? {
   from self
 
   @field_at(try @position(key, n)).value
 }
 
 // Returns all of a key's values, in order.
-pub fn Fields.all(self, key: read K) -> List<read V> {
+pub fn Fields.all(self, key: K) -> List<read V> {
   from self
 
   var values = List<read V>()
@@ -100,8 +179,6 @@ pub Iter<K, V> is Iterator {
 }
 
 // Returns the slot of a key's nth occurrence.
-fn Fields.position(self, key: read K, n: Int) -> Size? { try (try @index.get(key)).get(n) }
+fn Fields.position(self, key: K, n: Int) -> Size? { try (try @index.get(key)).get(n) }
 
-fn Fields.field_at(self, at: Size) -> read Field<K, V> {
-  @slots[at] else panic("the index only has slots that hold a field")
-}
+fn Fields.field_at(self, at: Size) -> read Field<K, V> { @slots[at] else panic(stale_index) }

@@ -45,3 +45,66 @@ test "an empty key or value is like any other" {
   fields = parsed("=1 a= =")
   expect fields.all("") == ["1", ""] and fields.first("a") == ""
 }
+
+test "setting a key replaces its first occurrence in place and removes the rest" {
+  var fields = parsed("x=1 a=2 y=3 a=4 x=5 a=6")
+  fields.set("a", "new")
+  expect written(fields) == "x=1 a=new y=3 x=5"
+  expect fields.all("a") == ["new"] and fields.size == 4
+}
+
+test "setting an absent key adds it at the end" {
+  var fields = parsed("a=1 b=2")
+  fields.remove("a")
+  fields.set("a", "3")
+  expect written(fields) == "b=2 a=3"
+}
+
+test "one occurrence can be replaced, edited or removed" {
+  var fields = parsed("a=1 b=2 a=3 b=4 a=5")
+  expect fields.replace_nth("a", 1, "x") == "3"
+  expect fields.edit_nth("b", 1, (edit value) => value.add("!"))
+  expect fields.remove_nth("a", 0) == "1"
+  expect written(fields) == "b=2 a=x b=4! a=5"
+  expect fields.keys() == ["b", "a"]
+}
+
+test "editing an occurrence that isn't there changes nothing" {
+  var fields = parsed("a=1 a=2")
+  (key, n) = each(("a", -1), ("a", 2), ("a", Int.min_value()), ("a", Int.max_value()), ("b", 0))
+  expect fields.replace_nth(key, n, "x") is none
+  expect not fields.edit_nth(key, n, (edit value) => value.add("!"))
+  expect fields.remove_nth(key, n) is none
+  expect written(fields) == "a=1 a=2"
+}
+
+test "removing a key returns its values in order" {
+  var fields = parsed("a=1 b=2 a=3 c=4 b=5")
+  expect fields.remove("a") == ["1", "3"] and fields.remove("a").is_empty()
+  expect written(fields) == "b=2 c=4 b=5" and not fields.has("a")
+}
+
+test "retain keeps the order of what's left" {
+  var fields = parsed("a=1 b= a= c=4 a=5")
+  fields.retain(field => not field.value.is_empty())
+  expect written(fields) == "a=1 c=4 a=5"
+  expect fields.last("a") == "5" and not fields.has("b")
+}
+
+test "equality goes by the fields and their order, and not by past edits" {
+  var fields = parsed("a=1 gone=0 b=2")
+  fields.remove("gone")
+  expect fields == parsed("a=1 b=2")
+  expect fields != parsed(each("b=2 a=1", "a=1 b=3", "a=1", "a=1 b=2 b=2"))
+}
+
+test "a steady turnover of fields needs no more memory" {
+  var fields = Fields<Int, Int>.of([(-1, 0)])
+  for n in 0..1000 {
+    fields.add(n, 1)
+    fields.add(-1, n)
+    fields.set(-1, n)
+    if n % 2 == 0 { fields.remove(n) } else { _ = fields.remove_nth(n, 0) }
+    expect fields.slots.size <= 2 and fields.index.size == 1
+  }
+}

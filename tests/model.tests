@@ -1,0 +1,101 @@
+// Compares the package with a plain list that's searched from the start.
+import ordered_fields { Field, Fields }
+
+// With so few keys and occurrence numbers, generated steps often name the same field.
+type Name = red | green | blue
+type Nth = Int where -1 <= it <= 3
+type Model = List<Field<Name, Text>>
+
+type Step =
+  | add(Name)
+  | set(Name)
+  | replace_nth(Name, Nth)
+  | edit_nth(Name, Nth)
+  | remove_nth(Name, Nth)
+  | remove(Name)
+  | drop_ending(Nth)
+
+fn values_of(model: Model, key: Name) -> List<Text> {
+  model.filter(field => field.key == key).map(field => field.value)
+}
+
+fn position_of(model: Model, key: Name, n: Int) -> Int? {
+  var seen = 0
+  for at, field in model {
+    if field.key != key { continue }
+    if seen == n { return at }
+    seen += 1
+  }
+
+  none
+}
+
+fn keys_of(model: Model) -> List<Name> {
+  var keys = List<Name>()
+  for field in model { keys.push_unique(field.key) }
+  keys
+}
+
+fn set_in(edit model: Model, key: Name, value: Str) {
+  at = position_of(model, key, 0) else return model.push(Field { key, value })
+  model[at].value = value
+  while position_of(model, key, 1) is some(later) { model.remove(later) }
+}
+
+// Takes a step in both, and compares what they return.
+fn take_step(edit fields: Fields<Name, Text>, edit model: Model, step: Step, value: Str) {
+  match step {
+    :add(key) => {
+      fields.add(key, value)
+      model.push(Field { key, value })
+    }
+    :set(key) => {
+      fields.set(key, value)
+      set_in(edit model, key, value)
+    }
+    :replace_nth(key, n) => {
+      expect fields.replace_nth(key, n, value) == values_of(model, key).get(n)
+      if position_of(model, key, n) is some(at) { model[at].value = value }
+    }
+    :edit_nth(key, n) => {
+      found = position_of(model, key, n)
+      expect fields.edit_nth(key, n, (edit text) => text.add(value)) == (found is not none)
+      if found is some(at) { model[at].value.add(value) }
+    }
+    :remove_nth(key, n) => {
+      expect fields.remove_nth(key, n) == values_of(model, key).get(n)
+      if position_of(model, key, n) is some(at) { model.remove(at) }
+    }
+    :remove(key) => {
+      expect fields.remove(key) == values_of(model, key)
+      model.retain(field => field.key != key)
+    }
+    :drop_ending(digit) => {
+      fields.retain(field => not field.value.ends_with("{digit}"))
+      model.retain(field => not field.value.ends_with("{digit}"))
+    }
+  }
+}
+
+fn expect_same_reads(fields: Fields<Name, Text>, model: Model) {
+  expect fields.list() == model and fields.iter().map(field => copy field) == model
+  expect fields.size == model.size and fields.is_empty() == model.is_empty()
+  expect fields.keys() == keys_of(model)
+  expect fields == Fields.of(model.map(field => (field.key, copy field.value)))
+  for key in Name.all {
+    values = values_of(model, key)
+    expect fields.all(key).map(value => copy value) == values
+    expect fields.count(key) == values.size and fields.has(key) == not values.is_empty()
+    expect fields.first(key) == values.first() and fields.last(key) == values.last()
+    for n in -1..=values.size { expect fields.nth(key, n) == values.get(n) }
+  }
+}
+
+test "it behaves like a plain list" (start: List<Name>, steps: List<Step>) {
+  var fields = Fields<Name, Text>.new(), model = Model()
+  for number, step in start.map(key => Step.add(key)) + steps {
+    // Each step has a value of its own, so that no two occurrences can be mistaken for each other.
+    take_step(edit fields, edit model, step, "{number}")
+    expect_same_reads(fields, model)
+  }
+}
