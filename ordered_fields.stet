@@ -3,6 +3,8 @@
 
 pub module
 
+part rules
+
 const stale_index = "the index only has slots that hold a field"
 
 pub data Field<K, V> { key: K, value: V }

@@ -1,0 +1,44 @@
+// What each key does about its repeats.
+
+part of ordered_fields
+
+pub type Rule<V> =
+  // The key may occur only once, and a repeat is refused.
+  | single
+  // A later value replaces an earlier one, in the earlier one's place.
+  | replaceable
+  // The function joins a later value on to an earlier one. For text, see `joined_by`.
+  | joinable(fn(edit V, V))
+
+// Rules are kept apart from the fields, so that one set of them serves every message. A key that
+// has no rule may repeat, and its values are never joined or dropped.
+pub type Rules<K: Key, V> = Map<K, Rule<V>>
+
+// Returns the rule that joins texts with a separator between them, such as ", ".
+pub fn joined_by(separator: Str) -> Rule<Text> { :joinable(append_text(_, _, separator)) }
+
+fn append_text(edit joined: Text, later: Text, separator: Str) {
+  joined.add(separator)
+  joined.add(later)
+}
+
+// `put` was given a single key that's already there.
+pub data Duplicate<K> { key: K }
+
+pub Duplicate<K: Shown> is Shown {
+  fn text(self) -> Text { "{@key} may occur only once" }
+}
+
+// Adds a field under its key's rule. If the key is already there, a single key is refused, a
+// replaceable one is `set`, and a joinable one has the value joined on to its last occurrence.
+pub fn Fields.put(edit self, take key: K, take value: V, rules: Rules<K, V>) fails Duplicate<K> {
+  count = @count(key)
+  if count == 0 { return @add(key, value) }
+
+  match rules.get(key) {
+    none => @add(key, value)
+    some(:single) => fail Duplicate { key }
+    some(:replaceable) => @set(key, value)
+    some(:joinable(join)) => _ = @edit_nth(key, count - 1, (edit last) => join(edit last, value))
+  }
+}
