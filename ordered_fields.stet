@@ -3,7 +3,7 @@
 
 pub module
 
-part rules
+part rules, collapse
 
 const stale_index = "the index only has slots that hold a field"
 

@@ -158,3 +158,37 @@ test "values of any type can be joined" {
   for amount in [1, 20, 300] { fields.put(7, amount, totals) }
   expect fields.list() == [Field { key: 7, value: 321 }]
 }
+
+test "fields with no repeats collapse to a map in their order, with or without rules" {
+  map = parsed("other=1 host=2 accept=3 mode=4").collapse(each(rules, Rules<Text, Text>()))
+  expect map.keys() == ["other", "host", "accept", "mode"] and map.values() == ["1", "2", "3", "4"]
+  expect parsed("").collapse(rules).is_empty()
+}
+
+test "collapsing joins the joinable keys, and takes a replaceable one's last value" {
+  map = parsed("accept=a mode=1 cookie=x accept= mode=2 cookie=y accept=c").collapse(rules)
+  expect map.keys() == ["accept", "mode", "cookie"] and map.values() == ["a,,c", "2", "x;y"]
+}
+
+test "collapsing lists every offending repeat, and no others" {
+  fields = parsed("other=1 accept=a length=5 host=h accept=b length=5 other=2 other=3")
+  expect fields.collapse(rules) fails Repeats {
+    repeats: [
+      Repeat { key: "other", count: 3, is_single: false },
+      Repeat { key: "length", count: 2, is_single: true },
+    ],
+  }
+}
+
+test "the message about repeats names their keys and not their values" {
+  var message = ""
+  _ = parsed("host=a token=secret host=b token=secret").collapse(rules) catch e { message = "{e}" }
+  expect message == "host occurs 2 times, but is single; token occurs 2 times, but has no rule"
+}
+
+test "a repeat that was edited away no longer offends" {
+  var fields = parsed("host=a x=1 host=b")
+  _ = fields.remove_nth("host", 0)
+  map = fields.collapse(rules)
+  expect map.keys() == ["x", "host"] and map["host"] == "b"
+}

@@ -1,19 +1,37 @@
 // Compares the package with a plain list that's searched from the start.
-import ordered_fields { Field, Fields }
+import ordered_fields { Duplicate, Field, Fields, Repeat, Repeats, Rules, joined_by }
 
 // With so few keys and occurrence numbers, generated steps often name the same field.
 type Name = red | green | blue
 type Nth = Int where -1 <= it <= 3
 type Model = List<Field<Name, Text>>
 
+type Policy = undeclared | single | replaceable | joinable
+type Policies = [Policy; 3]
+
 type Step =
   | add(Name)
+  | put(Name)
   | set(Name)
   | replace_nth(Name, Nth)
   | edit_nth(Name, Nth)
   | remove_nth(Name, Nth)
   | remove(Name)
   | drop_ending(Nth)
+
+fn rules_for(policies: Policies) -> Rules<Name, Text> {
+  var rules = Rules<Name, Text>()
+  for key in Name.all {
+    match policies[Int(key)] {
+      :undeclared => {}
+      :single => rules[key] = :single
+      :replaceable => rules[key] = :replaceable
+      :joinable => rules[key] = joined_by("<{key}>")
+    }
+  }
+
+  rules
+}
 
 fn values_of(model: Model, key: Name) -> List<Text> {
   model.filter(field => field.key == key).map(field => field.value)
@@ -42,12 +60,36 @@ fn set_in(edit model: Model, key: Name, value: Str) {
   while position_of(model, key, 1) is some(later) { model.remove(later) }
 }
 
+// Returns false if the field is refused.
+fn put_in(edit model: Model, key: Name, value: Str, policy: Policy) -> Bool {
+  last = model.find_last_where(field => field.key == key)
+  match (policy, last) {
+    (:undeclared, _) | (_, none) => model.push(Field { key, value })
+    (:single, some(_)) => return false
+    (:replaceable, some(_)) => set_in(edit model, key, value)
+    (:joinable, some(at)) => model[at].value.add("<{key}>{value}")
+  }
+
+  true
+}
+
 // Takes a step in both, and compares what they return.
-fn take_step(edit fields: Fields<Name, Text>, edit model: Model, step: Step, value: Str) {
+fn take_step(
+  edit fields: Fields<Name, Text>,
+  edit model: Model,
+  step: Step,
+  value: Str,
+  policies: Policies,
+) {
   match step {
     :add(key) => {
       fields.add(key, value)
       model.push(Field { key, value })
+    }
+    :put(key) => if put_in(edit model, key, value, policies[Int(key)]) {
+      fields.put(key, value, rules_for(policies))
+    } else {
+      expect fields.put(key, value, rules_for(policies)) fails Duplicate { key }
     }
     :set(key) => {
       fields.set(key, value)
@@ -91,11 +133,33 @@ fn expect_same_reads(fields: Fields<Name, Text>, model: Model) {
   }
 }
 
-test "it behaves like a plain list" (start: List<Name>, steps: List<Step>) {
+fn expect_same_collapse(fields: Fields<Name, Text>, model: Model, policies: Policies) {
+  var entries = List<(Name, Text)>(), repeats = List<Repeat<Name>>()
+  for key in keys_of(model) {
+    values = values_of(model, key)
+    policy = policies[Int(key)]
+    if values.size == 1 or policy == :replaceable {
+      entries.push((key, values[values.size - 1]))
+    } else if policy == :joinable {
+      entries.push((key, values.join("<{key}>")))
+    } else {
+      repeats.push(Repeat { key, count: values.size, is_single: policy == :single })
+    }
+  }
+
+  if repeats.is_empty() {
+    expect fields.collapse(rules_for(policies)).into_list() == entries
+  } else {
+    expect fields.collapse(rules_for(policies)) fails Repeats { repeats }
+  }
+}
+
+test "it behaves like a plain list" (policies: Policies, start: List<Name>, steps: List<Step>) {
   var fields = Fields<Name, Text>.new(), model = Model()
   for number, step in start.map(key => Step.add(key)) + steps {
     // Each step has a value of its own, so that no two occurrences can be mistaken for each other.
-    take_step(edit fields, edit model, step, "{number}")
+    take_step(edit fields, edit model, step, "{number}", policies)
     expect_same_reads(fields, model)
+    expect_same_collapse(fields, model, policies)
   }
 }

@@ -1,0 +1,56 @@
+// Turning the fields into an ordinary map.
+
+part of ordered_fields
+
+// A key that occurs more than once, and can't be given one value. If it isn't single, then it has
+// no rule, which may be the caller's oversight and not the sender's.
+pub data Repeat<K> { key: K, count: Size, is_single: Bool }
+
+// Every repeat that stopped a collapse, in the order of their keys' first occurrences.
+pub data Repeats<K> { repeats: List<Repeat<K>> }
+
+// The values are left out, since a header or a form may hold a secret.
+pub Repeats<K: Shown> is Shown {
+  fn text(self) -> Text {
+    @repeats
+      .map(repeat => {
+        reason = if repeat.is_single { "is single" } else { "has no rule" }
+        "{repeat.key} occurs {repeat.count} times, but {reason}"
+      })
+      .join("; ")
+  }
+}
+
+// Returns a map with one value for each key, in the order of their first occurrences. A joinable
+// key's values are joined from first to last, and a replaceable key gets its last. If any other key
+// is repeated, this fails with all such keys.
+pub fn Fields.collapse<K, V: Owned + Copy>(self, rules: Rules<K, V>) -> Map<K, V> fails Repeats<K> {
+  var map = Map<K, V>(), repeats = List<Repeat<K>>()
+  for key in @keys() {
+    if @one_value(key, rules) is some(value) {
+      map[key] = value
+    } else {
+      repeats.push(Repeat { key, count: @count(key), is_single: rules.get(key) is some(:single) })
+    }
+  }
+
+  if not repeats.is_empty() { fail Repeats { repeats } }
+  map
+}
+
+// Returns the value that a key collapses to, or none if its rule doesn't give it one.
+fn Fields.one_value<K, V: Owned + Copy>(self, key: K, rules: Rules<K, V>) -> V? {
+  count = @count(key)
+  if count <= 1 { return try @first(key) }
+
+  match rules.get(key) {
+    none | some(:single) => none
+    some(:replaceable) => try @last(key)
+    some(:joinable(join)) => {
+      values = @all(key)
+      var joined: V = values[0]
+      for value in values[1..] { join(edit joined, value) }
+      joined
+    }
+  }
+}
