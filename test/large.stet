@@ -1,0 +1,83 @@
+// Runs a million fields through each call, checks the answers and prints the times. A call that
+// searched or moved all of the fields would take hours here.
+import ordered_fields { Fields, Rules, joined_by }
+
+type Form = Fields<Text, Text>
+
+const total = 1_000_000
+
+fn timed(job: Str, run: fn() -> Bool) {
+  start = Clock.monotonic()
+  if not run() { panic("wrong answer: {job}") }
+  Console.print("{job.pad_end(40)} {(Clock.monotonic() - start).ms()} ms")
+}
+
+// Gives each key its turn, so that every key's repeats are spread over the whole sequence.
+fn interleaved(keys: [Text]) -> Form {
+  var form = Form.new()
+  for n in 0..total { form.add(keys[n % keys.size], "{n}") }
+  form
+}
+
+fn run_calls(key_count: Size) {
+  Console.print("{total} fields with {key_count} keys")
+  keys = List.filled_by(key_count, n => "key-{n}")
+  rules = Rules<Text, Text>.of(keys, key => (copy key, joined_by(",")))
+  repeats = total / key_count
+  var form = Form.new()
+
+  timed("  add", () => {
+    form = interleaved(keys)
+    form.size == total
+  })
+
+  timed("  read each occurrence", () => {
+    for n in 0..total {
+      if form.nth(keys[n % key_count], n / key_count) != "{n}" { return false }
+    }
+
+    keys.all(key => form.all(key).size == repeats)
+  })
+
+  timed("  collapse", () => {
+    map = form.collapse(rules) catch _ { return false }
+    map.size == key_count and map[keys[0]].count(",") == repeats - 1
+  })
+
+  timed("  replace each occurrence", () => {
+    for n in 0..total {
+      if form.replace_nth(keys[n % key_count], n / key_count, "") != "{n}" { return false }
+    }
+
+    form.iter().all(field => field.value.is_empty())
+  })
+
+  timed("  put a joinable value", () => {
+    for n in 0..total {
+      form.put(keys[n % key_count], "", rules) catch _ { return false }
+    }
+
+    form.size == total and form.last(keys[0])?.size == repeats
+  })
+
+  timed("  remove each occurrence, oldest first", () => {
+    for n in 0..total {
+      if form.remove_nth(keys[n % key_count], 0) is none { return false }
+    }
+
+    form.is_empty()
+  })
+
+  form = interleaved(keys)
+  timed("  set each key", () => {
+    for key in keys { form.set(key, "new") }
+    form.size == key_count and form.keys() == keys
+  })
+
+  form = interleaved(keys)
+  timed("  remove each key", () => keys.all(key => form.remove(key).size == repeats))
+}
+
+fn main() {
+  for key_count in [1, 1000, total] { run_calls(key_count) }
+}
