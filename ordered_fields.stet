@@ -3,7 +3,7 @@
 
 pub module
 
-part rules, collapse
+part rules, collapse, proofs/slots
 
 const stale_index = "the index only has slots that hold a field"
 
@@ -18,6 +18,9 @@ pub type Fields<K: Key + Copy + Owned, V: Owned> {
   // The number of fields, counting every repeat.
   pub readonly size: Size,
 }
+  claim @size == @slots.count(slot => slot is not none)
+  claim every key: K { indexed_slots(@index, key) == slots_of(@slots, key) }
+  claim every _, positions in @index { positions.size > 0 }
 
 // Two collections are equal if they have the same fields in the same order, wherever their gaps
 // are.
@@ -46,13 +49,27 @@ pub fn Fields.add(edit self, take key: K, take value: V) {
 // Replaces a key's first occurrence in place and removes the rest. If the key is absent, it's added
 // at the end.
 pub fn Fields.set(edit self, take key: K, take value: V) {
+  spec before = @slots
+  spec found = slots_of(before, key)
   edit positions = @index.get(key) else return @add(key, value)
   while positions.size > 1 {
+    invariant 1 <= positions.size <= found.size and positions.items() == found[..positions.size]
+    invariant @size == @slots.count(slot => slot is not none)
+    invariant @slots.size == before.size
+    invariant every at in 0..before.size {
+      identical(
+        @slots[at],
+        if holds(before[at], key) and at > found[positions.size - 1] { none } else { before[at] },
+      )
+    }
+
     @slots[positions.remove(positions.size - 1)] = none
     @size -= 1
   }
 
   @slots[positions[0]] = Field { key, value }
+  proof only_slot(@slots, old key, found[0])
+  proof other_keys_stay(before, @slots, old key)
   @compact_if_sparse()
 }
 
@@ -60,7 +77,9 @@ pub fn Fields.set(edit self, take key: K, take value: V) {
 // there's no such occurrence, it changes nothing and returns none.
 pub fn Fields.replace_nth(edit self, key: K, n: Int, take value: V) -> V? {
   edit field = @slots[try @position(key, n)] else panic(stale_index)
-  replace(edit field.value, value)
+  replaced = replace(edit field.value, value)
+  proof all_keys_stay(old @slots, @slots)
+  replaced
 }
 
 // Changes the value of a key's nth occurrence in place. Returns false if there isn't one.
@@ -68,6 +87,7 @@ pub fn Fields.edit_nth(edit self, key: K, n: Int, change: fn(edit V)) -> Bool {
   at = @position(key, n) else return false
   edit field = @slots[at] else panic(stale_index)
   change(edit field.value)
+  proof all_keys_stay(old @slots, @slots)
   true
 }
 
@@ -79,6 +99,8 @@ pub fn Fields.remove_nth(edit self, key: K, n: Int) -> V? {
   field = @slots[positions.remove(n)].take() else panic(stale_index)
   if positions.is_empty() { @index.swap_remove(key) }
   @size -= 1
+  proof slot_emptied(old @slots, key, n)
+  proof other_keys_stay(old @slots, @slots, key)
   @compact_if_sparse()
   field.value
 }
@@ -87,12 +109,28 @@ pub fn Fields.remove_nth(edit self, key: K, n: Int) -> V? {
 pub fn Fields.remove(edit self, key: K) -> ignorable List<V> {
   var values = List<V>()
   positions = @index.swap_remove(key) else return values
-  for at in positions {
+  spec before = @slots
+  for n, at in positions {
+    invariant @size == @slots.count(slot => slot is not none)
+    invariant @slots.size == before.size
+    invariant every slot in 0..before.size {
+      identical(
+        @slots[slot],
+        if holds(before[slot], key) and (n == positions.size or slot < positions[n]) {
+          none
+        } else {
+          before[slot]
+        },
+      )
+    }
+
     field = @slots[at].take() else panic(stale_index)
     values.push(field.value)
     @size -= 1
   }
 
+  prove slots_of(@slots, key).size == 0
+  proof other_keys_stay(before, @slots, key)
   @compact_if_sparse()
   values
 }

@@ -1,0 +1,66 @@
+// Definitions and lemmas about the slots and their index. None of this is compiled.
+
+part of ordered_fields
+
+spec fn holds<K: Key, V>(slot: Field<K, V>?, key: K) -> Bool {
+  slot is some(field) and field.key == key
+}
+
+// What the index says of a key.
+spec fn indexed_slots<K: Key>(index: Map<K, Deque<Size>>, key: K) -> List<Size> {
+  if index.get(key) is some(positions) { positions.items() } else { [] }
+}
+
+// What the index ought to say of a key.
+spec fn slots_of<K: Key, V>(slots: [Field<K, V>?], key: K) -> List<Int> {
+  claim every at in result { 0 <= at < slots.size and holds(slots[at], key) }
+  claim every j in 0..result.size {
+    every i in 0..j { result[i] < result[j] }
+  }
+
+  claim every at in 0..slots.size { not holds(slots[at], key) or result.has(at) }
+
+  if slots.size == 0 { return [] }
+  last = slots.size - 1
+  slots_of(slots[..last], key) + if holds(slots[last], key) { [last] } else { [] }
+}
+
+proof fn key_stays<K: Key, V>(before: [Field<K, V>?], after: [Field<K, V>?], key: K) {
+  require before.size == after.size
+  require every at in 0..before.size { holds(before[at], key) == holds(after[at], key) }
+  claim slots_of(after, key) == slots_of(before, key)
+}
+
+proof fn all_keys_stay<K: Key, V>(before: [Field<K, V>?], after: [Field<K, V>?]) {
+  require before.size == after.size
+  require every at in 0..before.size { before[at]?.key == after[at]?.key }
+  claim every key: K { slots_of(after, key) == slots_of(before, key) } by {
+    key_stays(before, after, key)
+  }
+}
+
+proof fn other_keys_stay<K: Key, V>(before: [Field<K, V>?], after: [Field<K, V>?], key: K) {
+  require before.size == after.size
+  require every at in 0..before.size {
+    identical(before[at], after[at])
+      or (holds(before[at], key) and (after[at] is none or holds(after[at], key)))
+  }
+
+  claim every other: K {
+    if other != key { slots_of(after, other) == slots_of(before, other) }
+  } by {
+    if other != key { key_stays(before, after, other) }
+  }
+}
+
+proof fn only_slot<K: Key, V>(slots: [Field<K, V>?], key: K, only: Int) {
+  require 0 <= only < slots.size
+  require every at in 0..slots.size { holds(slots[at], key) == (at == only) }
+  claim slots_of(slots, key) == [only]
+}
+
+proof fn slot_emptied<K: Key, V>(slots: [Field<K, V>?], key: K, n: Int) {
+  require 0 <= n < slots_of(slots, key).size
+  claim slots_of(slots.with_item_at(slots_of(slots, key)[n], none), key)
+    == slots_of(slots, key).without(n)
+}
