@@ -3,7 +3,7 @@
 
 pub module
 
-part rules, collapse, proofs/slots
+part rules, collapse, terms, proofs/slots
 
 const stale_index = "the index only has slots that hold a field"
 
@@ -31,16 +31,32 @@ pub Fields<K, V: Equal> is Equal {
   }
 }
 
-pub fn Fields.new() -> Fields<K, V> { Fields { slots: [], index: Map(), size: 0 } }
+pub fn Fields.new() -> Fields<K, V> {
+  claim result.sequence().size == 0
+
+  Fields { slots: [], index: Map(), size: 0 }
+}
 
 pub fn Fields.of(take pairs: List<(K, V)>) -> Fields<K, V> {
+  claim identical(result.sequence(), (old pairs).map(((key, value)) => Field { key, value }))
+
   var fields = Fields<K, V>.new()
-  for (key, value) in take pairs { fields.add(key, value) }
+  for at, (key, value) in take pairs {
+    invariant identical(
+      fields.sequence(),
+      (old pairs)[..at].map(pair => Field { key: pair.0, value: pair.1 }),
+    )
+
+    fields.add(key, value)
+  }
+
   fields
 }
 
 // Adds a field at the end, whether or not its key is already there.
 pub fn Fields.add(edit self, take key: K, take value: V) {
+  claim identical(@sequence(), (old self).sequence() + [Field { key: old key, value: old value }])
+
   @index.get_or_insert(key, Deque()).push_back(@slots.size)
   @slots.push(Field { key, value })
   @size += 1
@@ -149,22 +165,40 @@ fn Fields.compact_if_sparse(edit self) {
   if @slots.size - @size > @size { @retain(_ => true) }
 }
 
-pub fn Fields.is_empty(self) -> Bool { @size == 0 }
+pub fn Fields.is_empty(self) -> Bool {
+  claim result == (@sequence().size == 0) and @size == @sequence().size
 
-pub fn Fields.has(self, key: K) -> Bool { @index.has(key) }
+  proof live_size(@slots)
+  @size == 0
+}
+
+pub fn Fields.has(self, key: K) -> Bool {
+  claim result == (@values_of(key).size > 0)
+
+  proof values_are_in_slots(@slots, key)
+  @index.has(key)
+}
 
 // Returns how many times a key occurs.
-pub fn Fields.count(self, key: K) -> Size { @index.get(key)?.size else 0 }
+pub fn Fields.count(self, key: K) -> Size {
+  claim result == @values_of(key).size
+
+  proof values_are_in_slots(@slots, key)
+  @index.get(key)?.size else 0
+}
 
 pub fn Fields.first(self, key: K) -> read V? {
   from self
+  claim identical(result, @values_of(key).first())
 
   @nth(key, 0)
 }
 
 pub fn Fields.last(self, key: K) -> read V? {
   from self
+  claim identical(result, @values_of(key).last())
 
+  proof values_are_in_slots(@slots, key)
   positions = try @index.get(key)
   @field_at(try positions.last()).value
 }
@@ -172,14 +206,19 @@ pub fn Fields.last(self, key: K) -> read V? {
 // Returns the value of a key's nth occurrence, counting from 0, or none if there isn't one.
 pub fn Fields.nth(self, key: K, n: Int) -> read V? {
   from self
+  claim identical(result, @values_of(key).get(n))
 
+  proof values_are_in_slots(@slots, key)
   @field_at(try @position(key, n)).value
 }
 
 // Returns all of a key's values, in order.
 pub fn Fields.all(self, key: K) -> List<read V> {
   from self
+  claim result.size == @values_of(key).size
+  claim every n in 0..result.size { identical(result[n], @values_of(key)[n]) }
 
+  proof values_are_in_slots(@slots, key)
   var values = List<read V>()
   positions = @index.get(key) else return values
   for at in positions { values.push(@field_at(at).value) }
@@ -188,9 +227,26 @@ pub fn Fields.all(self, key: K) -> List<read V> {
 
 // Returns each key once, in the order of their first occurrences.
 pub fn Fields.keys(self) -> List<K> {
+  claim every key: K { result.has(key) == (@values_of(key).size > 0) }
+  claim every j in 0..result.size {
+    every i in 0..j { result[i] != result[j] }
+  }
+
   var keys = List<K>()
   for at, slot in @slots {
+    invariant every key: K {
+      keys.has(key) == (slots_of(@slots, key).size > 0 and slots_of(@slots, key)[0] < at)
+    }
+
+    invariant every j in 0..keys.size {
+      every i in 0..j { keys[i] != keys[j] }
+    }
+
     if slot is some(field) and @position(field.key, 0) == at { keys.push(field.key) }
+  }
+
+  prove every key: K { slots_of(@slots, key).size == @values_of(key).size } by {
+    values_are_in_slots(@slots, key)
   }
 
   keys
@@ -198,6 +254,8 @@ pub fn Fields.keys(self) -> List<K> {
 
 // Returns a copy of the fields, in order. To read them without copying, loop over `iter`.
 pub fn Fields.list<K, V: Owned + Copy>(self) -> List<Field<K, V>> {
+  claim identical(result, @sequence())
+
   @slots.filter_map(slot => slot)
 }
 

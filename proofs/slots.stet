@@ -64,3 +64,21 @@ proof fn slot_emptied<K: Key, V>(slots: [Field<K, V>?], key: K, n: Int) {
   claim slots_of(slots.with_item_at(slots_of(slots, key)[n], none), key)
     == slots_of(slots, key).without(n)
 }
+
+// Reading a key's slots gives what a search of the plain list would.
+proof fn values_are_in_slots<K: Key, V>(slots: [Field<K, V>?], key: K) {
+  spec values = values_in(live(slots), key)
+  spec found = slots_of(slots, key)
+  claim values.size == found.size
+  claim every n in 0..found.size {
+    slots[found[n]] is some(field) and identical(field.value, values[n])
+  }
+
+  if slots.size > 0 { values_are_in_slots(slots[..slots.size - 1], key) }
+}
+
+proof fn live_size<K, V>(slots: [Field<K, V>?]) {
+  claim live(slots).size == slots.count(slot => slot is not none)
+
+  if slots.size > 0 { live_size(slots[..slots.size - 1]) }
+}
