@@ -3,7 +3,7 @@
 
 pub module
 
-part rules, collapse, terms, proofs/slots
+part rules, collapse, terms, proofs/slots, proofs/edits
 
 const stale_index = "the index only has slots that hold a field"
 
@@ -65,8 +65,17 @@ pub fn Fields.add(edit self, take key: K, take value: V) {
 // Replaces a key's first occurrence in place and removes the rest. If the key is absent, it's added
 // at the end.
 pub fn Fields.set(edit self, take key: K, take value: V) {
+  spec fields = (old self).sequence()
+  spec field = Field { key: old key, value: old value }
+  claim if places_in(fields, old key).first() is some(at) {
+    identical(@sequence(), fields[..at] + [field] + others_in(fields[at + 1..], old key))
+  } else {
+    identical(@sequence(), fields + [field])
+  }
+
   spec before = @slots
   spec found = slots_of(before, key)
+  proof places_are_slots(before, key)
   edit positions = @index.get(key) else return @add(key, value)
   while positions.size > 1 {
     invariant 1 <= positions.size <= found.size and positions.items() == found[..positions.size]
@@ -86,36 +95,72 @@ pub fn Fields.set(edit self, take key: K, take value: V) {
   @slots[positions[0]] = Field { key, value }
   proof only_slot(@slots, old key, found[0])
   proof other_keys_stay(before, @slots, old key)
+  proof key_set(before, @slots, field, found[0])
   @compact_if_sparse()
 }
 
 // Replaces the value of a key's nth occurrence, counting from 0, and returns the old one. If
 // there's no such occurrence, it changes nothing and returns none.
 pub fn Fields.replace_nth(edit self, key: K, n: Int, take value: V) -> V? {
-  edit field = @slots[try @position(key, n)] else panic(stale_index)
+  spec fields = (old self).sequence()
+  claim identical(result, (old self).values_of(key).get(n))
+  claim if places_in(fields, key).get(n) is some(at) {
+    identical(@sequence(), fields.with_item_at(at, Field { key, value: old value }))
+  } else {
+    identical(@sequence(), fields)
+  }
+
+  proof values_are_in_slots(@slots, key)
+  proof places_are_slots(@slots, key)
+  at = try @position(key, n)
+  edit field = @slots[at] else panic(stale_index)
   replaced = replace(edit field.value, value)
   proof all_keys_stay(old @slots, @slots)
+  proof field_replaced(old @slots, at, Field { key, value: old value })
   replaced
 }
 
 // Changes the value of a key's nth occurrence in place. Returns false if there isn't one.
 pub fn Fields.edit_nth(edit self, key: K, n: Int, change: fn(edit V)) -> Bool {
+  spec fields = (old self).sequence()
+  claim result == (0 <= n < (old self).values_of(key).size)
+  claim if places_in(fields, key).get(n) is some(at) {
+    @sequence().get(at) is some(edited)
+      and edited.key == key
+      and identical(@sequence(), fields.with_item_at(at, edited))
+  } else {
+    identical(@sequence(), fields)
+  }
+
+  proof values_are_in_slots(@slots, key)
+  proof places_are_slots(@slots, key)
   at = @position(key, n) else return false
   edit field = @slots[at] else panic(stale_index)
   change(edit field.value)
   proof all_keys_stay(old @slots, @slots)
+  proof if @slots[at] is some(edited) { field_replaced(old @slots, at, edited) }
   true
 }
 
 // Removes a key's nth occurrence and returns its value, or returns none if there isn't one. The
 // key's later occurrences are then numbered one lower.
 pub fn Fields.remove_nth(edit self, key: K, n: Int) -> V? {
+  spec fields = (old self).sequence()
+  claim identical(result, (old self).values_of(key).get(n))
+  claim identical(
+    @sequence(),
+    if places_in(fields, key).get(n) is some(at) { fields.without(at) } else { fields },
+  )
+
+  proof values_are_in_slots(@slots, key)
+  proof places_are_slots(@slots, key)
   edit positions = try @index.get(key)
   if not 0 <= n < positions.size { return none }
   field = @slots[positions.remove(n)].take() else panic(stale_index)
   if positions.is_empty() { @index.swap_remove(key) }
   @size -= 1
   proof slot_emptied(old @slots, key, n)
+  proof field_removed(old @slots, slots_of(old @slots, key)[n])
   proof other_keys_stay(old @slots, @slots, key)
   @compact_if_sparse()
   field.value
@@ -123,10 +168,16 @@ pub fn Fields.remove_nth(edit self, key: K, n: Int) -> V? {
 
 // Removes every occurrence of a key, and returns their values in order.
 pub fn Fields.remove(edit self, key: K) -> ignorable List<V> {
+  claim identical(result, (old self).values_of(key))
+  claim identical(@sequence(), others_in((old self).sequence(), key))
+
+  proof values_are_in_slots(@slots, key)
+  proof if slots_of(@slots, key).size == 0 { key_removed(@slots, @slots, key) }
   var values = List<V>()
   positions = @index.swap_remove(key) else return values
   spec before = @slots
   for n, at in positions {
+    invariant identical(values, values_in(live(before), key)[..n])
     invariant @size == @slots.count(slot => slot is not none)
     invariant @slots.size == before.size
     invariant every slot in 0..before.size {
@@ -147,14 +198,19 @@ pub fn Fields.remove(edit self, key: K) -> ignorable List<V> {
 
   prove slots_of(@slots, key).size == 0
   proof other_keys_stay(before, @slots, key)
+  proof key_removed(before, @slots, key)
   @compact_if_sparse()
   values
 }
 
 // Removes the fields for which keep returns false, in one pass.
 pub fn Fields.retain(edit self, keep: fn(Field<K, V>) -> Bool) {
+  claim identical(@sequence(), (old self).sequence().filter(keep))
+
   before = replace(edit self, Fields.new())
-  for slot in take before.slots {
+  for at, slot in take before.slots {
+    invariant identical(@sequence(), live((old @slots)[..at]).filter(keep))
+
     if take slot is some(field) and keep(field) { @add(field.key, field.value) }
   }
 }
@@ -162,6 +218,8 @@ pub fn Fields.retain(edit self, keep: fn(Field<K, V>) -> Bool) {
 // A removal leaves a gap, since closing it would move every later field. The gaps are closed once
 // they outnumber the fields, which spreads the cost over the removals that made them.
 fn Fields.compact_if_sparse(edit self) {
+  claim identical(@sequence(), (old self).sequence())
+
   if @slots.size - @size > @size { @retain(_ => true) }
 }
 

@@ -14,3 +14,17 @@ spec fn live<K, V>(slots: [Field<K, V>?]) -> List<Field<K, V>> { slots.filter_ma
 spec fn values_in<K: Key, V>(fields: [Field<K, V>], key: K) -> List<V> {
   fields.filter(field => field.key == key).map(field => field.value)
 }
+
+// The fields that don't have the key, in order.
+spec fn others_in<K: Key, V>(fields: [Field<K, V>], key: K) -> List<Field<K, V>> {
+  fields.filter(field => field.key != key)
+}
+
+// Where the key occurs among the fields, in ascending order.
+spec fn places_in<K: Key, V>(fields: [Field<K, V>], key: K) -> List<Int> {
+  claim every at in result { 0 <= at < fields.size and fields[at].key == key }
+
+  if fields.size == 0 { return [] }
+  last = fields.size - 1
+  places_in(fields[..last], key) + if fields[last].key == key { [last] } else { [] }
+}

@@ -1,0 +1,91 @@
+// Lemmas that say what each change to the slots does to the plain list of fields.
+
+part of ordered_fields
+
+// A field's place in the list is the number of fields in the slots before its own.
+proof fn places_are_slots<K: Key, V>(slots: [Field<K, V>?], key: K) {
+  spec places = places_in(live(slots), key)
+  spec found = slots_of(slots, key)
+  claim places.size == found.size
+  claim every n in 0..found.size { places[n] == live(slots[..found[n]]).size }
+
+  if slots.size > 0 { places_are_slots(slots[..slots.size - 1], key) }
+}
+
+proof fn live_join<K, V>(a: [Field<K, V>?], b: [Field<K, V>?]) {
+  claim identical(live(a + b), live(a) + live(b))
+
+  if b.size > 0 { live_join(a, b[..b.size - 1]) }
+}
+
+proof fn live_around<K, V>(slots: [Field<K, V>?], at: Int) {
+  require 0 <= at < slots.size
+  claim identical(
+    live(slots),
+    live(slots[..at])
+      + (if slots[at] is some(field) { [field] } else { [] })
+      + live(slots[at + 1..]),
+  )
+
+  live_join(slots[..at + 1], slots[at + 1..])
+}
+
+proof fn field_replaced<K, V>(slots: [Field<K, V>?], at: Int, field: Field<K, V>) {
+  require 0 <= at < slots.size, slots[at] is not none
+  claim live(slots[..at]).size < live(slots).size
+  claim identical(
+    live(slots.with_item_at(at, field)),
+    live(slots).with_item_at(live(slots[..at]).size, field),
+  )
+
+  live_around(slots, at)
+  live_around(slots.with_item_at(at, field), at)
+}
+
+proof fn field_removed<K, V>(slots: [Field<K, V>?], at: Int) {
+  require 0 <= at < slots.size, slots[at] is not none
+  claim live(slots[..at]).size < live(slots).size
+  claim identical(live(slots.with_item_at(at, none)), live(slots).without(live(slots[..at]).size))
+
+  live_around(slots, at)
+  live_around(slots.with_item_at(at, none), at)
+}
+
+proof fn key_removed<K: Key, V>(before: [Field<K, V>?], after: [Field<K, V>?], key: K) {
+  require before.size == after.size
+  require every at in 0..before.size {
+    identical(after[at], if holds(before[at], key) { none } else { before[at] })
+  }
+
+  claim identical(live(after), others_in(live(before), key))
+
+  if before.size > 0 {
+    key_removed(before[..before.size - 1], after[..after.size - 1], key)
+  }
+}
+
+proof fn key_set<K: Key, V>(
+  before: [Field<K, V>?],
+  after: [Field<K, V>?],
+  field: Field<K, V>,
+  first: Int,
+) {
+  require before.size == after.size, 0 <= first < before.size
+  require before[first] is not none, identical(after[first], some(field))
+  require every at in 0..first { identical(after[at], before[at]) }
+  require every at in first + 1..before.size {
+    identical(after[at], if holds(before[at], field.key) { none } else { before[at] })
+  }
+
+  spec place = live(before[..first]).size
+  claim place < live(before).size
+  claim identical(
+    live(after),
+    live(before)[..place] + [field] + others_in(live(before)[place + 1..], field.key),
+  )
+
+  live_around(before, first)
+  live_around(after, first)
+  prove identical(after[..first], before[..first])
+  key_removed(before[first + 1..], after[first + 1..], field.key)
+}
