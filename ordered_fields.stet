@@ -56,6 +56,7 @@ pub fn Fields.of(take pairs: List<(K, V)>) -> Fields<K, V> {
 // Adds a field at the end, whether or not its key is already there.
 pub fn Fields.add(edit self, take key: K, take value: V) {
   claim identical(@sequence(), (old self).sequence() + [Field { key: old key, value: old value }])
+  claim @differs_only_at(old key, old self)
 
   @index.get_or_insert(key, Deque()).push_back(@slots.size)
   @slots.push(Field { key, value })
@@ -73,9 +74,13 @@ pub fn Fields.set(edit self, take key: K, take value: V) {
     identical(@sequence(), fields + [field])
   }
 
+  claim identical(@values_of(old key), [old value])
+  claim @differs_only_at(old key, old self)
+
   spec before = @slots
   spec found = slots_of(before, key)
   proof places_are_slots(before, key)
+  proof values_are_in_slots(before, key)
   edit positions = @index.get(key) else return @add(key, value)
   while positions.size > 1 {
     invariant 1 <= positions.size <= found.size and positions.items() == found[..positions.size]
@@ -93,9 +98,12 @@ pub fn Fields.set(edit self, take key: K, take value: V) {
   }
 
   @slots[positions[0]] = Field { key, value }
+  proof others_stay(before, @slots, old key)
   proof only_slot(@slots, old key, found[0])
   proof other_keys_stay(before, @slots, old key)
   proof key_set(before, @slots, field, found[0])
+  proof values_are_in_slots(@slots, old key)
+  prove identical(@values_of(old key), [old value])
   @compact_if_sparse()
 }
 
@@ -110,12 +118,15 @@ pub fn Fields.replace_nth(edit self, key: K, n: Int, take value: V) -> V? {
     identical(@sequence(), fields)
   }
 
+  claim @differs_only_at(key, old self)
+
   proof values_are_in_slots(@slots, key)
   proof places_are_slots(@slots, key)
   at = try @position(key, n)
   edit field = @slots[at] else panic(stale_index)
   replaced = replace(edit field.value, value)
   proof all_keys_stay(old @slots, @slots)
+  proof others_stay(old @slots, @slots, key)
   proof field_replaced(old @slots, at, Field { key, value: old value })
   replaced
 }
@@ -132,12 +143,15 @@ pub fn Fields.edit_nth(edit self, key: K, n: Int, change: fn(edit V)) -> Bool {
     identical(@sequence(), fields)
   }
 
+  claim @differs_only_at(key, old self)
+
   proof values_are_in_slots(@slots, key)
   proof places_are_slots(@slots, key)
   at = @position(key, n) else return false
   edit field = @slots[at] else panic(stale_index)
   change(edit field.value)
   proof all_keys_stay(old @slots, @slots)
+  proof others_stay(old @slots, @slots, key)
   proof if @slots[at] is some(edited) { field_replaced(old @slots, at, edited) }
   true
 }
@@ -151,6 +165,7 @@ pub fn Fields.remove_nth(edit self, key: K, n: Int) -> V? {
     @sequence(),
     if places_in(fields, key).get(n) is some(at) { fields.without(at) } else { fields },
   )
+  claim @differs_only_at(key, old self)
 
   proof values_are_in_slots(@slots, key)
   proof places_are_slots(@slots, key)
@@ -162,6 +177,7 @@ pub fn Fields.remove_nth(edit self, key: K, n: Int) -> V? {
   proof slot_emptied(old @slots, key, n)
   proof field_removed(old @slots, slots_of(old @slots, key)[n])
   proof other_keys_stay(old @slots, @slots, key)
+  proof others_stay(old @slots, @slots, key)
   @compact_if_sparse()
   field.value
 }
@@ -170,6 +186,7 @@ pub fn Fields.remove_nth(edit self, key: K, n: Int) -> V? {
 pub fn Fields.remove(edit self, key: K) -> ignorable List<V> {
   claim identical(result, (old self).values_of(key))
   claim identical(@sequence(), others_in((old self).sequence(), key))
+  claim @differs_only_at(key, old self)
 
   proof values_are_in_slots(@slots, key)
   proof if slots_of(@slots, key).size == 0 { key_removed(@slots, @slots, key) }
@@ -198,6 +215,7 @@ pub fn Fields.remove(edit self, key: K) -> ignorable List<V> {
 
   prove slots_of(@slots, key).size == 0
   proof other_keys_stay(before, @slots, key)
+  proof others_stay(before, @slots, key)
   proof key_removed(before, @slots, key)
   @compact_if_sparse()
   values

@@ -9,6 +9,11 @@ pub spec fn Fields.sequence(self) -> List<Field<K, V>> { live(@slots) }
 // A key's values, in order.
 pub spec fn Fields.values_of(self, key: K) -> List<V> { values_in(@sequence(), key) }
 
+// The fields of all other keys are the same in both, and in the same relative order.
+pub spec fn Fields.differs_only_at(self, key: K, other: Fields<K, V>) -> Bool {
+  identical(others_in(@sequence(), key), others_in(other.sequence(), key))
+}
+
 spec fn live<K, V>(slots: [Field<K, V>?]) -> List<Field<K, V>> { slots.filter_map(slot => slot) }
 
 spec fn values_in<K: Key, V>(fields: [Field<K, V>], key: K) -> List<V> {

@@ -89,3 +89,17 @@ proof fn key_set<K: Key, V>(
   prove identical(after[..first], before[..first])
   key_removed(before[first + 1..], after[first + 1..], field.key)
 }
+
+proof fn others_stay<K: Key, V>(before: [Field<K, V>?], after: [Field<K, V>?], key: K) {
+  require before.size == after.size
+  require every at in 0..before.size {
+    identical(before[at], after[at])
+      or (holds(before[at], key) and (after[at] is none or holds(after[at], key)))
+  }
+
+  claim identical(others_in(live(after), key), others_in(live(before), key))
+
+  if before.size > 0 {
+    others_stay(before[..before.size - 1], after[..after.size - 1], key)
+  }
+}
