@@ -25,8 +25,45 @@ pub Repeats<K: Shown> is Shown {
 // key's values are joined from first to last, and a replaceable key gets its last. If any other key
 // is repeated, this fails with all such keys.
 pub fn Fields.collapse<K, V: Owned + Copy>(self, rules: Rules<K, V>) -> Map<K, V> fails Repeats<K> {
+  claim fails == any key: K { @offends(key, rules) }
+  claim if succeeds {
+    every key: K { result.has(key) == (@values_of(key).size > 0) }
+  }
+
+  // A key that isn't joinable gets one of its own values, untouched.
+  claim if succeeds {
+    every key: K {
+      rules.get(key) is some(:joinable(_)) or identical(result.get(key), @values_of(key).last())
+    }
+  }
+
+  claim if fails Repeats { repeats } {
+    (every key: K {
+      @offends(key, rules) == repeats.any(repeat => repeat.key == key)
+    }) and every repeat in repeats { repeat.count == @values_of(repeat.key).size }
+  }
+
   var map = Map<K, V>(), repeats = List<Repeat<K>>()
-  for key in @keys() {
+  keys = @keys()
+  for at, key in keys {
+    spec done = keys[..at]
+
+    invariant every other: K {
+      map.has(other) == (done.has(other) and not @offends(other, rules))
+    }
+
+    invariant every other, value in map {
+      rules.get(other) is some(:joinable(_)) or identical(some(value), @values_of(other).last())
+    }
+
+    invariant every other in done {
+      not @offends(other, rules) or repeats.any(repeat => repeat.key == other)
+    }
+
+    invariant every repeat in repeats {
+      @offends(repeat.key, rules) and repeat.count == @values_of(repeat.key).size
+    }
+
     if @one_value(key, rules) is some(value) {
       map[key] = value
     } else {
@@ -40,6 +77,11 @@ pub fn Fields.collapse<K, V: Owned + Copy>(self, rules: Rules<K, V>) -> Map<K, V
 
 // Returns the value that a key collapses to, or none if its rule doesn't give it one.
 fn Fields.one_value<K, V: Owned + Copy>(self, key: K, rules: Rules<K, V>) -> V? {
+  claim (result is none) == (@values_of(key).size == 0 or @offends(key, rules))
+  claim result is none
+    or rules.get(key) is some(:joinable(_))
+    or identical(result, @values_of(key).last())
+
   count = @count(key)
   if count <= 1 { return try @first(key) }
 

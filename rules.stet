@@ -32,6 +32,17 @@ pub Duplicate<K: Shown> is Shown {
 // Adds a field under its key's rule. If the key is already there, a single key is refused, a
 // replaceable one is `set`, and a joinable one has the value joined on to its last occurrence.
 pub fn Fields.put(edit self, take key: K, take value: V, rules: Rules<K, V>) fails Duplicate<K> {
+  spec values = (old self).values_of(old key)
+  spec rule = rules.get(old key)
+  claim fails == (values.size > 0 and rule is some(:single))
+  claim if fails { identical(self, old self) }
+  claim if values.size == 0 or rule is none {
+    identical(@sequence(), (old self).sequence() + [Field { key: old key, value: old value }])
+  }
+
+  claim if rule is some(:replaceable) { identical(@values_of(old key), [old value]) }
+  claim @differs_only_at(old key, old self)
+
   count = @count(key)
   if count == 0 { return @add(key, value) }
 

@@ -14,6 +14,11 @@ pub spec fn Fields.differs_only_at(self, key: K, other: Fields<K, V>) -> Bool {
   identical(others_in(@sequence(), key), others_in(other.sequence(), key))
 }
 
+// The key is repeated, and is single or has no rule.
+pub spec fn Fields.offends(self, key: K, rules: Rules<K, V>) -> Bool {
+  @values_of(key).size > 1 and rules.get(key) is none | some(:single)
+}
+
 spec fn live<K, V>(slots: [Field<K, V>?]) -> List<Field<K, V>> { slots.filter_map(slot => slot) }
 
 spec fn values_in<K: Key, V>(fields: [Field<K, V>], key: K) -> List<V> {
