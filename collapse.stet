@@ -52,14 +52,6 @@ pub fn Fields.collapse<K, V: Owned + Copy>(self, rules: Rules<K, V>) -> Map<K, V
       map.has(other) == (done.has(other) and not @offends(other, rules))
     }
 
-    invariant every other, value in map {
-      rules.get(other) is some(:joinable(_)) or identical(some(value), @values_of(other).last())
-    }
-
-    invariant every other in done {
-      not @offends(other, rules) or repeats.any(repeat => repeat.key == other)
-    }
-
     invariant every repeat in repeats {
       @offends(repeat.key, rules) and repeat.count == @values_of(repeat.key).size
     }

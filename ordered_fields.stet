@@ -41,15 +41,7 @@ pub fn Fields.of(take pairs: List<(K, V)>) -> Fields<K, V> {
   claim identical(result.sequence(), (old pairs).map(((key, value)) => Field { key, value }))
 
   var fields = Fields<K, V>.new()
-  for at, (key, value) in take pairs {
-    invariant identical(
-      fields.sequence(),
-      (old pairs)[..at].map(pair => Field { key: pair.0, value: pair.1 }),
-    )
-
-    fields.add(key, value)
-  }
-
+  for (key, value) in take pairs { fields.add(key, value) }
   fields
 }
 

@@ -12,12 +12,6 @@ proof fn places_are_slots<K: Key, V>(slots: [Field<K, V>?], key: K) {
   if slots.size > 0 { places_are_slots(slots[..slots.size - 1], key) }
 }
 
-proof fn live_join<K, V>(a: [Field<K, V>?], b: [Field<K, V>?]) {
-  claim identical(live(a + b), live(a) + live(b))
-
-  if b.size > 0 { live_join(a, b[..b.size - 1]) }
-}
-
 proof fn live_around<K, V>(slots: [Field<K, V>?], at: Int) {
   require 0 <= at < slots.size
   claim identical(
@@ -26,8 +20,6 @@ proof fn live_around<K, V>(slots: [Field<K, V>?], at: Int) {
       + (if slots[at] is some(field) { [field] } else { [] })
       + live(slots[at + 1..]),
   )
-
-  live_join(slots[..at + 1], slots[at + 1..])
 }
 
 proof fn field_replaced<K, V>(slots: [Field<K, V>?], at: Int, field: Field<K, V>) {
@@ -47,6 +39,7 @@ proof fn field_removed<K, V>(slots: [Field<K, V>?], at: Int) {
   claim live(slots[..at]).size < live(slots).size
   claim identical(live(slots.with_item_at(at, none)), live(slots).without(live(slots[..at]).size))
 
+  // Split the list at that slot, both before the edit and after it.
   live_around(slots, at)
   live_around(slots.with_item_at(at, none), at)
 }
@@ -84,9 +77,9 @@ proof fn key_set<K: Key, V>(
     live(before)[..place] + [field] + others_in(live(before)[place + 1..], field.key),
   )
 
+  // Split both lists at the first occurrence. What follows it has simply had the key removed.
   live_around(before, first)
   live_around(after, first)
-  prove identical(after[..first], before[..first])
   key_removed(before[first + 1..], after[first + 1..], field.key)
 }
 

@@ -25,18 +25,10 @@ spec fn slots_of<K: Key, V>(slots: [Field<K, V>?], key: K) -> List<Int> {
   slots_of(slots[..last], key) + if holds(slots[last], key) { [last] } else { [] }
 }
 
-proof fn key_stays<K: Key, V>(before: [Field<K, V>?], after: [Field<K, V>?], key: K) {
-  require before.size == after.size
-  require every at in 0..before.size { holds(before[at], key) == holds(after[at], key) }
-  claim slots_of(after, key) == slots_of(before, key)
-}
-
 proof fn all_keys_stay<K: Key, V>(before: [Field<K, V>?], after: [Field<K, V>?]) {
   require before.size == after.size
   require every at in 0..before.size { before[at]?.key == after[at]?.key }
-  claim every key: K { slots_of(after, key) == slots_of(before, key) } by {
-    key_stays(before, after, key)
-  }
+  claim every key: K { slots_of(after, key) == slots_of(before, key) }
 }
 
 proof fn other_keys_stay<K: Key, V>(before: [Field<K, V>?], after: [Field<K, V>?], key: K) {
@@ -48,8 +40,6 @@ proof fn other_keys_stay<K: Key, V>(before: [Field<K, V>?], after: [Field<K, V>?
 
   claim every other: K {
     if other != key { slots_of(after, other) == slots_of(before, other) }
-  } by {
-    if other != key { key_stays(before, after, other) }
   }
 }
 
