@@ -27,7 +27,7 @@ pub type Fields<K: Key + Copy + Owned, V: Owned> {
 pub Fields<K, V: Equal> is Equal {
   fn equals(self, other: Self) -> Bool {
     var others = other.iter()
-    @size == other.size and @iter().all(field => others.next() == field)
+    @size == other.size and @slots.all(slot => slot is none or others.next() == slot)
   }
 }
 
