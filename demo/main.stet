@@ -26,6 +26,7 @@ fn print_collapsed(headers: Headers) {
 fn main() {
   var headers = headers_of([
     ("Host", "shop.example"),
+    ("Connection", "close"),
     ("Accept", "text/html"),
     ("Cookie", "theme=dark"),
     ("Accept", "image/png"),
@@ -34,6 +35,7 @@ fn main() {
   ])
 
   headers.set("host", "backend.example")
+  headers.remove("connection")
   _ = headers.remove_nth("cookie", 1)
   headers.put("accept", "*/*", rules)
   Console.print("Forwarded:")
