@@ -21,3 +21,8 @@
 6. Collapsing never loses a value unless I declared its key replaceable. It gives me a map with every
    key, or else names every offending repeat.
 7. A field that's refused changes nothing.
+
+## Other rules
+- A repeat offends even if its values are equal.
+- An empty value is joined like any other, so "a", "" and "c" give "a,,c".
+- A failure's message names keys and never values, which may be secrets.

@@ -1,2 +1,89 @@
 # ordered_fields
 A sequence of keyed fields in which keys may repeat, such as a message's headers or a submitted form.
+It keeps every field in order, finds a key's occurrences without a search, and collapses to an
+ordinary map by the rules that you declare for each key.
+
+Add it to a program with `stet add PATH/TO/THIS/FOLDER local/ordered_fields`.
+
+```stet
+import local/ordered_fields { Fields, Rules, joined_by }
+
+const rules = Rules<Text, Text>.of_pairs([("host", :single), ("accept", joined_by(", "))])
+
+fn main() {
+  var headers = Fields<Text, Text>.new()
+  for (name, value) in [("Host", "a"), ("Accept", "text/html"), ("HOST", "b"), ("Accept", "*/*")] {
+    headers.add(name.lower_ascii(), value)  // Keys are compared exactly.
+  }
+
+  Console.print("{headers.all("host")}")  // ["a", "b"]
+  _ = headers.collapse(rules) catch e { Console.print("{e}") }  // host occurs 2 times, but is single
+
+  headers.set("host", "c")
+  for name, value in headers.collapse(rules) { Console.print("{name}: {value}") }
+  // host: c
+  // accept: text/html, */*
+}
+```
+
+demo/main.stet is a longer program that uses the package.
+
+## Calls
+Keys can be of any type that a Map's can, and values of any type that holds no borrow. A key's
+occurrences are numbered from 0. In the costs, n is the number of fields and k the number with that
+key. An edit's cost is amortized.
+
+| Call | What it does | Cost |
+|-|-|-|
+| `Fields.new()`, `Fields.of(pairs)` | Makes a collection. | 1, n |
+| `size`, `is_empty()`, `has(key)`, `count(key)` | Counts fields. | 1 |
+| `first(key)`, `last(key)`, `nth(key, i)` | Reads one value, or returns none. | 1 |
+| `all(key)` | Reads a key's values, in order. | k |
+| `iter()`, `list()` | Reads or copies the fields, in order. | n |
+| `keys()` | Lists each key once, in the order of their first occurrences. | n |
+| `add(key, value)` | Adds a field at the end. | 1 |
+| `set(key, value)` | Replaces the first occurrence in place and removes the rest, or adds an absent key. | k |
+| `replace_nth(key, i, value)`, `edit_nth(key, i, change)` | Changes one occurrence in place, if it's there. | 1 |
+| `remove_nth(key, i)` | Removes one occurrence, and returns its value. | 1 at either end, up to k between |
+| `remove(key)` | Removes every occurrence, and returns their values. | k |
+| `retain(keep)` | Removes the fields that fail a test. | n |
+| `put(key, value, rules)` | Adds a field under its key's rule. | 1, or k to replace |
+| `collapse(rules)` | Returns a Map in the order of `keys()`, or fails with every offending repeat. | n |
+| `==` | Says whether two have the same fields in the same order. | n |
+
+test/large.stet times the main calls on a million fields. Each took from 10 to 400 ms in all.
+
+## Rules
+`Rules` is a Map from keys to rules, which only `put` and `collapse` look at. A rule only matters
+when its key repeats.
+
+| Rule | `put` of a key that's there | `collapse` of a repeated key |
+|-|-|-|
+| `:single` | Fails with `Duplicate`. | Fails with `Repeats`. |
+| `:replaceable` | Does what `set` does. | Takes the last value. |
+| `joined_by(separator)` for text, or `:joinable(f)` | Joins the value on to the last occurrence. | Joins the values from first to last. |
+| No rule | Adds the field. | Fails with `Repeats`. |
+
+`Repeats.repeats` gives each offending key, its count and whether it's single. Some keys have to
+repeat and can't be joined, such as Set-Cookie. Take their values out with `remove` before you
+collapse.
+
+## What's proved
+- `add`, `replace_nth`, `remove_nth`, `remove` and `retain` change the sequence exactly as the table
+  says, and `edit_nth` changes nothing but that occurrence's value.
+- `first`, `last`, `nth`, `all`, `has`, `count` and `list` give what a search of the sequence would.
+- Editing one key, with `put` too, leaves all other fields as they were, in the same relative order.
+- Setting a key replaces its first occurrence in place and removes the rest.
+- Collapsing never joins the values of a key that wasn't declared joinable: such a key gets its last
+  value, untouched.
+- Collapsing fails exactly when a key that's single or has no rule is repeated, and then names those
+  keys and no others, with their counts. Otherwise the map has every key, and no others.
+- `put` refuses a field exactly when its key is single and already there, and then changes nothing.
+
+The code is generic, and the proofs are checked with Text or Int keys and values, for calls that
+return.
+
+These are only tested, by examples and by comparing the package with a plain list: the values that
+a joinable key and `edit_nth` give, where `put` leaves a replaced or joined value, the order of
+`keys()`, of the map and of the repeats, `is_single`, `iter`, `==` and the messages of failures. The
+costs are only measured.
