@@ -26,8 +26,24 @@ pub type Fields<K: Key + Copy + Owned, V: Owned> {
 // are.
 pub Fields<K, V: Equal> is Equal {
   fn equals(self, other: Self) -> Bool {
+    claim result == (@sequence() == other.sequence())
+
+    proof live_size(@slots)
+    proof live_size(other.slots)
+    if @size != other.size { return false }
     var others = other.iter()
-    @size == other.size and @slots.all(slot => slot is none or others.next() == slot)
+    for at, slot in @slots {
+      spec done = live(@slots[..at])
+
+      invariant done.size <= other.sequence().size
+      invariant done == other.sequence()[..done.size]
+      invariant identical(others.remaining(), other.sequence()[done.size..])
+
+      proof live_around(@slots, at)
+      if slot is not none and others.next() != slot { return false }
+    }
+
+    true
   }
 }
 
@@ -328,13 +344,27 @@ pub fn Fields.list<K, V: Owned + Copy>(self) -> List<Field<K, V>> {
 }
 
 // Goes through the fields in order, as in `for field in fields.iter()`.
-pub fn Fields.iter(self) -> Iter<K, V> { Iter { rest: @slots } }
+pub fn Fields.iter(self) -> Iter<K, V> {
+  claim identical(result.remaining(), @sequence())
+
+  Iter { rest: @slots }
+}
 
 pub type Iter<K, V> { rest: [Field<K, V>?] }
 
 pub Iter<K, V> is Iterator {
   fn next(edit self) -> read Field<K, V>? {
+    claim if result is some(field) {
+      identical((old self).remaining(), [field] + @remaining())
+    } else {
+      (old self).remaining().size == 0 and @remaining().size == 0
+    }
+
+    claim terminates
+
     while not @rest.is_empty() {
+      invariant identical(@remaining(), (old self).remaining())
+
       slots = @rest
       @rest = slots[1..]
       if slots[0] is some(field) { return field }

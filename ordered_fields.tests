@@ -98,6 +98,15 @@ test "equality goes by the fields and their order, and not by past edits" {
   expect fields != parsed(each("b=2 a=1", "a=1 b=3", "a=1", "a=1 b=2 b=2"))
 }
 
+test "an iterator skips gaps at the start, between fields and at the end, and then stays ended" {
+  var fields = parsed("gone=0 a=1 b=2 gone=0 a=3 gone=0")
+  fields.remove("gone")
+  expect fields.slots.size == 6
+  var rest = fields.iter()
+  for value in ["1", "2", "3"] { expect rest.next()?.value == value }
+  expect rest.next() is none and rest.next() is none
+}
+
 test "a steady turnover of fields needs no more memory" {
   var fields = Fields<Int, Int>.of([(-1, 0)])
   for n in 0..1000 {

@@ -1,7 +1,10 @@
-// This file is only here for its proofs. A function that takes a closure is proved for the closures
-// that the package gives it, so these give it ones that could do anything.
+// This file is only here for its proofs, which use the package as a caller would.
 import ./ordered_fields { Field, Fields }
 
+pub type Headers = Fields<Text, Text>
+
+// A function that takes a closure is proved for the closures that the package gives it, so these
+// two give it ones that could do anything.
 pub fn keep_any(edit fields: Fields<Int, Int>, kept: [Field<Int, Int>]) {
   claim fields.sequence() == (old fields).sequence().filter(field => kept.has(field))
 
@@ -12,4 +15,19 @@ pub fn change_to_any(edit fields: Fields<Int, Int>, key: Int, n: Int, changed: I
   claim fields.differs_only_at(key, old fields)
 
   _ = fields.edit_nth(key, n, (edit value) => value = changed)
+}
+
+// A message that's written out by a loop over `iter` has every field, in order.
+pub fn written_out(fields: Headers) -> List<Field<Text, Text>> {
+  claim result == fields.sequence()
+
+  var written = List<Field<Text, Text>>()
+  for field in fields.iter() { written.push(field) }
+  written
+}
+
+pub fn are_equal(a: Headers, b: Headers) -> Bool {
+  claim result == (a.sequence() == b.sequence())
+
+  a == b
 }

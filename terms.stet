@@ -6,6 +6,9 @@ part of ordered_fields
 // All of the fields, in order.
 pub spec fn Fields.sequence(self) -> List<Field<K, V>> { live(@slots) }
 
+// The fields that an iterator has yet to give, in order.
+pub spec fn Iter.remaining(self) -> List<Field<K, V>> { live(@rest) }
+
 // A key's values, in order.
 pub spec fn Fields.values_of(self, key: K) -> List<V> { values_in(@sequence(), key) }
 

@@ -163,3 +163,21 @@ test "it behaves like a plain list" (policies: Policies, start: List<Name>, step
     expect_same_collapse(fields, model, policies)
   }
 }
+
+// Three slots are few enough to try every pair of collections, with their gaps anywhere.
+fn any_small_collection() -> (Fields<Name, Int>, List<(Name, Int)>) {
+  var pairs = List<(Name, Int)>()
+  for _ in 0..3 {
+    pairs.push(each((Name.red, 0), (Name.red, 1), (Name.green, 0), (Name.blue, 0)))
+  }
+
+  var fields = Fields.of(pairs)
+  fields.remove(:blue)
+  (fields, pairs.filter(((key, _)) => key != :blue))
+}
+
+test "two collections are equal exactly when their plain lists are" {
+  (a, pairs_of_a) = any_small_collection()
+  (b, pairs_of_b) = any_small_collection()
+  expect (a == b) == (pairs_of_a == pairs_of_b)
+}
