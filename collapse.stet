@@ -30,6 +30,8 @@ pub fn Fields.collapse<K, V: Owned + Copy>(self, rules: Rules<K, V>) -> Map<K, V
     every key: K { result.has(key) == (@values_of(key).size > 0) }
   }
 
+  claim if succeeds { identical(result.keys(), @key_order()) }
+
   // A key that isn't joinable gets one of its own values, untouched.
   claim if succeeds {
     every key: K {
@@ -43,13 +45,37 @@ pub fn Fields.collapse<K, V: Owned + Copy>(self, rules: Rules<K, V>) -> Map<K, V
     }) and every repeat in repeats { repeat.count == @values_of(repeat.key).size }
   }
 
+  // The offending keys are listed in order, and none of them twice.
+  claim if fails Repeats { repeats } {
+    identical(repeats.map(repeat => repeat.key), @key_order().filter(key => @offends(key, rules)))
+  }
+
+  claim if fails Repeats { repeats } {
+    every j in 0..repeats.size {
+      every i in 0..j { repeats[i].key != repeats[j].key }
+    }
+  }
+
+  claim if fails Repeats { repeats } {
+    every repeat in repeats { repeat.is_single == (rules.get(repeat.key) is some(:single)) }
+  }
+
   var map = Map<K, V>(), repeats = List<Repeat<K>>()
   keys = @keys()
   for at, key in keys {
     spec done = keys[..at]
 
+    invariant identical(map.keys(), done.filter(other => not @offends(other, rules)))
+    invariant identical(
+      repeats.map(repeat => repeat.key),
+      done.filter(other => @offends(other, rules)),
+    )
     invariant every other: K {
       map.has(other) == (done.has(other) and not @offends(other, rules))
+    }
+
+    invariant every other, value in map {
+      rules.get(other) is some(:joinable(_)) or identical(some(value), @values_of(other).last())
     }
 
     invariant every repeat in repeats {

@@ -311,6 +311,7 @@ pub fn Fields.all(self, key: K) -> List<read V> {
 
 // Returns each key once, in the order of their first occurrences.
 pub fn Fields.keys(self) -> List<K> {
+  claim identical(result, @key_order())
   claim every key: K { result.has(key) == (@values_of(key).size > 0) }
   claim every j in 0..result.size {
     every i in 0..j { result[i] != result[j] }
@@ -318,6 +319,7 @@ pub fn Fields.keys(self) -> List<K> {
 
   var keys = List<K>()
   for at, slot in @slots {
+    invariant identical(keys, keys_in(live(@slots[..at])))
     invariant every key: K {
       keys.has(key) == (slots_of(@slots, key).size > 0 and slots_of(@slots, key)[0] < at)
     }

@@ -12,6 +12,9 @@ pub spec fn Iter.remaining(self) -> List<Field<K, V>> { live(@rest) }
 // A key's values, in order.
 pub spec fn Fields.values_of(self, key: K) -> List<V> { values_in(@sequence(), key) }
 
+// Each key once, in the order of their first occurrences.
+pub spec fn Fields.key_order(self) -> List<K> { keys_in(@sequence()) }
+
 // The fields of all other keys are the same in both, and in the same relative order.
 pub spec fn Fields.differs_only_at(self, key: K, other: Fields<K, V>) -> Bool {
   identical(others_in(@sequence(), key), others_in(other.sequence(), key))
@@ -26,6 +29,12 @@ spec fn live<K, V>(slots: [Field<K, V>?]) -> List<Field<K, V>> { slots.filter_ma
 
 spec fn values_in<K: Key, V>(fields: [Field<K, V>], key: K) -> List<V> {
   fields.filter(field => field.key == key).map(field => field.value)
+}
+
+spec fn keys_in<K: Key, V>(fields: [Field<K, V>]) -> List<K> {
+  last = fields.last() else return []
+  earlier = keys_in(fields[..fields.size - 1])
+  if earlier.has(last.key) { earlier } else { earlier + [last.key] }
 }
 
 // The fields that don't have the key, in order.
