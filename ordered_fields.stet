@@ -142,7 +142,16 @@ pub fn Fields.replace_nth(edit self, key: K, n: Int, take value: V) -> V? {
 // Changes the value of a key's nth occurrence in place. Returns false if there isn't one.
 pub fn Fields.edit_nth(edit self, key: K, n: Int, change: fn(edit V)) -> Bool {
   spec fields = (old self).sequence()
-  claim result == (0 <= n < (old self).values_of(key).size)
+  spec values = (old self).values_of(key)
+  claim result == (0 <= n < values.size)
+
+  // A claim here can't call `change`, since a V may not be copyable. What it's given and what it
+  // leaves are claimed by `change_to_any`, in proved.stet.
+  claim @values_of(key).size == values.size
+  claim every other in 0..values.size {
+    other == n or identical(@values_of(key)[other], values[other])
+  }
+
   claim if places_in(fields, key).get(n) is some(at) {
     @sequence().get(at) is some(edited)
       and edited.key == key
@@ -161,6 +170,7 @@ pub fn Fields.edit_nth(edit self, key: K, n: Int, change: fn(edit V)) -> Bool {
   proof all_keys_stay(old @slots, @slots)
   proof others_stay(old @slots, @slots, key)
   proof if @slots[at] is some(edited) { field_replaced(old @slots, at, edited) }
+  proof values_are_in_slots(@slots, key)
   true
 }
 

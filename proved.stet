@@ -11,10 +11,22 @@ pub fn keep_any(edit fields: Fields<Int, Int>, kept: [Field<Int, Int>]) {
   fields.retain(field => kept.has(field))
 }
 
-pub fn change_to_any(edit fields: Fields<Int, Int>, key: Int, n: Int, changed: Int) {
+// Returns the values that the closure was called with.
+pub fn change_to_any(edit fields: Fields<Int, Int>, key: Int, n: Int, changed: Int) -> List<Int> {
+  // The closure is called once, with that occurrence's value, and what it leaves there is kept.
+  spec values = (old fields).values_of(key)
+  claim if 0 <= n < values.size {
+    result == [values[n]] and fields.values_of(key) == values.with_item_at(n, changed)
+  } else {
+    result == [] and fields.values_of(key) == values
+  }
+
   claim fields.differs_only_at(key, old fields)
 
-  _ = fields.edit_nth(key, n, (edit value) => value = changed)
+  var given = List<Int>()
+  _ = fields.edit_nth(key, n, (edit value) => given.push(replace(edit value, changed)))
+  prove fields.nth(key, n) is none or fields.nth(key, n) == changed
+  given
 }
 
 // A message that's written out by a loop over `iter` has every field, in order.
