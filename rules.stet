@@ -32,17 +32,37 @@ pub Duplicate<K: Shown> is Shown {
 // Adds a field under its key's rule. If the key is already there, a single key is refused, a
 // replaceable one is `set`, and a joinable one has the value joined on to its last occurrence.
 pub fn Fields.put(edit self, take key: K, take value: V, rules: Rules<K, V>) fails Duplicate<K> {
+  spec fields = (old self).sequence()
+  spec field = Field { key: old key, value: old value }
+  spec places = places_in(fields, old key)
   spec values = (old self).values_of(old key)
   spec rule = rules.get(old key)
   claim fails == (values.size > 0 and rule is some(:single))
   claim if fails { identical(self, old self) }
-  claim if values.size == 0 or rule is none {
-    identical(@sequence(), (old self).sequence() + [Field { key: old key, value: old value }])
-  }
+  claim if fails Duplicate { key: refused } { refused == old key }
+  claim if values.size == 0 or rule is none { identical(@sequence(), fields + [field]) }
 
   claim if rule is some(:replaceable) { identical(@values_of(old key), [old value]) }
+  claim if rule is some(:replaceable) and places.first() is some(at) {
+    identical(@sequence(), fields[..at] + [field] + others_in(fields[at + 1..], old key))
+  }
+
+  // Joining changes nothing but the value of the key's last occurrence.
+  claim if rule is some(:joinable(_)) and places.last() is some(at) {
+    @sequence().get(at) is some(joined)
+      and joined.key == old key
+      and identical(@sequence(), fields.with_item_at(at, joined))
+  }
+
+  claim if rule is some(:joinable(_)) and values.size > 0 {
+    @values_of(old key).size == values.size
+      and every n in 0..values.size - 1 { identical(@values_of(old key)[n], values[n]) }
+  }
+
   claim @differs_only_at(old key, old self)
 
+  proof values_are_in_slots(@slots, key)
+  proof places_are_slots(@slots, key)
   count = @count(key)
   if count == 0 { return @add(key, value) }
 
