@@ -39,6 +39,22 @@ pub fn Fields.collapse<K, V: Owned + Copy>(self, rules: Rules<K, V>) -> Map<K, V
     }
   }
 
+  // A joinable key gets all of its values, joined from first to last by its own rule.
+  claim if succeeds {
+    every key: K {
+      if rules.get(key) is some(:joinable(join)) {
+        identical(result.get(key), all_joined(@values_of(key), join))
+      }
+    }
+  }
+
+  // No value is lost or changed if its key occurs once, whatever its rule.
+  claim if succeeds {
+    every key: K {
+      if @values_of(key).size == 1 { identical(result.get(key), @values_of(key).first()) }
+    }
+  }
+
   claim if fails Repeats { repeats } {
     (every key: K {
       @offends(key, rules) == repeats.any(repeat => repeat.key == key)
@@ -75,7 +91,11 @@ pub fn Fields.collapse<K, V: Owned + Copy>(self, rules: Rules<K, V>) -> Map<K, V
     }
 
     invariant every other, value in map {
-      rules.get(other) is some(:joinable(_)) or identical(some(value), @values_of(other).last())
+      if rules.get(other) is some(:joinable(join)) {
+        identical(some(value), all_joined(@values_of(other), join))
+      } else {
+        identical(some(value), @values_of(other).last())
+      }
     }
 
     invariant every repeat in repeats {
@@ -99,6 +119,9 @@ fn Fields.one_value<K, V: Owned + Copy>(self, key: K, rules: Rules<K, V>) -> V? 
   claim result is none
     or rules.get(key) is some(:joinable(_))
     or identical(result, @values_of(key).last())
+  claim if rules.get(key) is some(:joinable(join)) {
+    identical(result, all_joined(@values_of(key), join))
+  }
 
   count = @count(key)
   if count <= 1 { return try @first(key) }
@@ -109,7 +132,12 @@ fn Fields.one_value<K, V: Owned + Copy>(self, key: K, rules: Rules<K, V>) -> V? 
     some(:joinable(join)) => {
       values = @all(key)
       var joined: V = values[0]
-      for value in values[1..] { join(edit joined, value) }
+      for at, value in values[1..] {
+        invariant identical(some(joined), all_joined(@values_of(key)[..at + 1], join))
+
+        join(edit joined, value)
+      }
+
       joined
     }
   }

@@ -179,6 +179,14 @@ test "collapsing joins the joinable keys, and takes a replaceable one's last val
   expect map.keys() == ["accept", "mode", "cookie"] and map.values() == ["a,,c", "2", "x;y"]
 }
 
+fn bracket(edit earlier: Text, later: Text) { earlier = "({earlier} {later})" }
+
+test "collapsing joins from the left, and leaves a value that occurs once alone" {
+  brackets = Rules<Text, Text>.of_pairs([("a", :joinable(bracket)), ("b", :joinable(bracket))])
+  map = parsed("a=1 a=2 b=3 a=4 a=5").collapse(brackets)
+  expect map["a"] == "(((1 2) 4) 5)" and map["b"] == "3"
+}
+
 test "collapsing lists every offending repeat, and no others" {
   fields = parsed("other=1 accept=a length=5 host=h accept=b length=5 other=2 other=3")
   expect fields.collapse(rules) fails Repeats {

@@ -1,5 +1,5 @@
 // This file is only here for its proofs, which use the package as a caller would.
-import ./ordered_fields { Field, Fields }
+import ./ordered_fields { Field, Fields, Rule, Rules, all_joined }
 
 pub type Headers = Fields<Text, Text>
 
@@ -42,4 +42,23 @@ pub fn are_equal(a: Headers, b: Headers) -> Bool {
   claim result == (a.sequence() == b.sequence())
 
   a == b
+}
+
+// A stored function is likewise proved for the ones that the package stores, so this stores one
+// that could give any answer.
+pub fn any_join(take answers: Map<(Int, Int), Int>) -> Rule<Int> {
+  :joinable(look_up(_, _, answers))
+}
+
+fn look_up(edit earlier: Int, later: Int, answers: Map<(Int, Int), Int>) {
+  earlier = answers.get((earlier, later)) else panic("a join may also panic")
+}
+
+pub fn collapse_by_any(fields: Fields<Int, Int>, key: Int, rules: Rules<Int, Int>) -> Int? {
+  claim if result is not none and rules.get(key) is some(:joinable(join)) {
+    result == all_joined(fields.values_of(key), join)
+  }
+
+  map = fields.collapse(rules) catch _ { return none }
+  try map.get(key)
 }

@@ -25,6 +25,24 @@ pub spec fn Fields.offends(self, key: K, rules: Rules<K, V>) -> Bool {
   @values_of(key).size > 1 and rules.get(key) is none | some(:single)
 }
 
+// The values joined from first to last. It's none if there are none, or if a join panics or never
+// ends.
+pub spec fn all_joined<V: Owned + Copy>(values: [V], join: fn(edit V, V)) -> V? {
+  last = try values.last()
+  if values.size == 1 { return last }
+  earlier = try all_joined(values[..values.size - 1], join)
+  if not (two_joined(earlier, last, join) returns _) { return none }
+  two_joined(earlier, last, join)
+}
+
+// Only claims use this. It's ordinary code because a spec function can't call a function that it
+// was given, if that edits an argument.
+fn two_joined<V: Owned + Copy>(earlier: V, later: V, join: fn(edit V, V)) -> V {
+  var joined = copy earlier
+  join(edit joined, later)
+  joined
+}
+
 spec fn live<K, V>(slots: [Field<K, V>?]) -> List<Field<K, V>> { slots.filter_map(slot => slot) }
 
 spec fn values_in<K: Key, V>(fields: [Field<K, V>], key: K) -> List<V> {
