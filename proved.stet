@@ -1,5 +1,7 @@
 // This file is only here for its proofs, which use the package as a caller would.
-import ./ordered_fields { Field, Fields, Rule, Rules, all_joined }
+import ./ordered_fields {
+  Field, Fields, Rule, Rules, all_joined, fits_in_text, joined_by, joined_by_keeps_every_text,
+}
 
 pub type Headers = Fields<Text, Text>
 
@@ -61,4 +63,21 @@ pub fn collapse_by_any(fields: Fields<Int, Int>, key: Int, rules: Rules<Int, Int
 
   map = fields.collapse(rules) catch _ { return none }
   try map.get(key)
+}
+
+// A key that's `joined_by` a separator loses none of its text, whatever the other keys' rules are.
+pub fn collapse_texts(
+  fields: Headers,
+  key: Text,
+  separator: Str,
+  take rules: Rules<Text, Text>,
+) -> Map<Text, Text> {
+  spec values = fields.values_of(key)
+  claim if succeeds and values.size > 0 and fits_in_text(values.join(separator)) {
+    result.get(key) is some(joined) and joined == values.join(separator)
+  }
+
+  proof if fits_in_text(values.join(separator)) { joined_by_keeps_every_text(values, separator) }
+  rules[key] = joined_by(separator)
+  fields.collapse(rules)
 }

@@ -15,9 +15,39 @@ pub type Rule<V> =
 pub type Rules<K: Key, V> = Map<K, Rule<V>>
 
 // Returns the rule that joins texts with a separator between them, such as ", ".
-pub fn joined_by(separator: Str) -> Rule<Text> { :joinable(append_text(_, _, separator)) }
+pub fn joined_by(separator: Str) -> Rule<Text> {
+  claim result is :joinable(_)
+
+  :joinable(append_text(_, _, separator))
+}
+
+// Joining by that rule gives every text in order, with the separator between each and the next.
+pub proof fn joined_by_keeps_every_text(values: [Text], separator: Str) {
+  require fits_in_text(values.join(separator))
+  claim if joined_by(separator) is :joinable(join) and all_joined(values, join) is some(joined) {
+    joined == values.join(separator)
+  }
+
+  if values.size > 1 {
+    front = values[..values.size - 1]
+    joined_by_keeps_every_text(front, separator)
+    if joined_by(separator) is :joinable(join) and all_joined(front, join) is some(earlier) {
+      two_texts_joined(earlier, values[values.size - 1], separator)
+    }
+  }
+}
+
+proof fn two_texts_joined(earlier: Text, later: Text, separator: Str) {
+  require fits_in_text(earlier + separator + later)
+  claim if joined_by(separator) is :joinable(join)
+      and two_joined(earlier, later, join) returns joined {
+    joined == earlier + separator + later
+  }
+}
 
 fn append_text(edit joined: Text, later: Text, separator: Str) {
+  claim joined == old joined + separator + later
+
   joined.add(separator)
   joined.add(later)
 }

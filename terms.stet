@@ -43,6 +43,9 @@ fn two_joined<V: Owned + Copy>(earlier: V, later: V, join: fn(edit V, V)) -> V {
   joined
 }
 
+// The bytes are within Stet's own limit on the size of a Text.
+pub spec fn fits_in_text(bytes: [u8]) -> Bool { bytes.size <= 1 << 48 }
+
 spec fn live<K, V>(slots: [Field<K, V>?]) -> List<Field<K, V>> { slots.filter_map(slot => slot) }
 
 spec fn values_in<K: Key, V>(fields: [Field<K, V>], key: K) -> List<V> {
