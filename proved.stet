@@ -81,3 +81,35 @@ pub fn collapse_texts(
   rules[key] = joined_by(separator)
   fields.collapse(rules)
 }
+
+// `put` can't claim the joined value itself, since its V may not be copyable.
+pub fn put_by_any(edit fields: Fields<Int, Int>, key: Int, value: Int, rules: Rules<Int, Int>) {
+  spec values = (old fields).values_of(key)
+  claim if rules.get(key) is some(:joinable(join)) and values.last() is some(last) {
+    fields.values_of(key).last() == all_joined([last, value], join)
+  }
+
+  fields.put(key, value, rules)
+  prove if rules.get(key) is some(:joinable(join)) and (old fields).last(key) is some(last) {
+    fields.last(key) == all_joined([last, value], join)
+  }
+}
+
+pub fn put_text(
+  edit fields: Headers,
+  key: Text,
+  value: Text,
+  separator: Str,
+  take rules: Rules<Text, Text>,
+) {
+  spec values = (old fields).values_of(key)
+  claim if values.last() is some(last) {
+    fields.values_of(key).last() is some(joined) and joined == last + separator + value
+  }
+
+  rules[key] = joined_by(separator)
+  fields.put(key, value, rules)
+  prove if (old fields).last(key) is some(last) {
+    fields.last(key) is some(joined) and joined == last + separator + value
+  }
+}
