@@ -29,9 +29,13 @@ fn main() {
 demo/main.stet is a longer program that uses the package.
 
 ## Calls
-Keys can be of any type that a Map's can, and values of any type that holds no borrow. A key's
-occurrences are numbered from 0. In the costs, n is the number of fields and k the number with that
-key. An edit's cost is amortized.
+Keys can be of any type that a Map's can, if it can be copied and holds no borrow. Values can be of
+any type that holds no borrow and may be dropped. But `list` and `collapse` return copies, so they
+don't compile for values that can't be copied, such as a `unique type`. Read those with `iter`, or
+take them out with `remove`. `==` needs values that can be compared.
+
+A key's occurrences are numbered from 0. In the costs, n is the number of fields and k the number
+with that key. An edit's cost is amortized.
 
 | Call | What it does | Cost |
 |-|-|-|

@@ -23,7 +23,7 @@ pub Repeats<K: Shown> is Shown {
 
 // Returns a map with one value for each key, in the order of their first occurrences. A joinable
 // key's values are joined from first to last, and a replaceable key gets its last. If any other key
-// is repeated, this fails with all such keys.
+// is repeated, this fails with all such keys. The values are copied, so V has to be copyable.
 pub fn Fields.collapse<K, V: Owned + Copy>(self, rules: Rules<K, V>) -> Map<K, V> fails Repeats<K> {
   claim fails == any key: K { @offends(key, rules) }
   claim if succeeds {
