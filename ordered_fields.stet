@@ -26,6 +26,7 @@ pub type Fields<K: Key + Copy + Owned, V: Owned> {
 // are.
 pub Fields<K, V: Equal> is Equal {
   fn equals(self, other: Self) -> Bool {
+    claim never panics
     claim result == (@sequence() == other.sequence())
 
     proof live_size(@slots)
@@ -54,6 +55,7 @@ pub fn Fields.new() -> Fields<K, V> {
 }
 
 pub fn Fields.of(take pairs: List<(K, V)>) -> Fields<K, V> {
+  claim never panics
   claim identical(result.sequence(), (old pairs).map(((key, value)) => Field { key, value }))
 
   var fields = Fields<K, V>.new()
@@ -63,6 +65,7 @@ pub fn Fields.of(take pairs: List<(K, V)>) -> Fields<K, V> {
 
 // Adds a field at the end, whether or not its key is already there.
 pub fn Fields.add(edit self, take key: K, take value: V) {
+  claim never panics
   claim identical(@sequence(), (old self).sequence() + [Field { key: old key, value: old value }])
   claim @differs_only_at(old key, old self)
 
@@ -74,6 +77,7 @@ pub fn Fields.add(edit self, take key: K, take value: V) {
 // Replaces a key's first occurrence in place and removes the rest. If the key is absent, it's added
 // at the end.
 pub fn Fields.set(edit self, take key: K, take value: V) {
+  claim never panics
   spec fields = (old self).sequence()
   spec field = Field { key: old key, value: old value }
   claim if places_in(fields, old key).first() is some(at) {
@@ -118,6 +122,7 @@ pub fn Fields.set(edit self, take key: K, take value: V) {
 // Replaces the value of a key's nth occurrence, counting from 0, and returns the old one. If
 // there's no such occurrence, it changes nothing and returns none.
 pub fn Fields.replace_nth(edit self, key: K, n: Int, take value: V) -> V? {
+  claim never panics
   spec fields = (old self).sequence()
   claim identical(result, (old self).values_of(key).get(n))
   claim if places_in(fields, key).get(n) is some(at) {
@@ -177,6 +182,7 @@ pub fn Fields.edit_nth(edit self, key: K, n: Int, change: fn(edit V)) -> Bool {
 // Removes a key's nth occurrence and returns its value, or returns none if there isn't one. The
 // key's later occurrences are then numbered one lower.
 pub fn Fields.remove_nth(edit self, key: K, n: Int) -> V? {
+  claim never panics
   spec fields = (old self).sequence()
   claim identical(result, (old self).values_of(key).get(n))
   claim identical(
@@ -202,6 +208,7 @@ pub fn Fields.remove_nth(edit self, key: K, n: Int) -> V? {
 
 // Removes every occurrence of a key, and returns their values in order.
 pub fn Fields.remove(edit self, key: K) -> ignorable List<V> {
+  claim never panics
   claim identical(result, (old self).values_of(key))
   claim identical(@sequence(), others_in((old self).sequence(), key))
   claim @differs_only_at(key, old self)
@@ -260,6 +267,7 @@ fn Fields.compact_if_sparse(edit self) {
 }
 
 pub fn Fields.is_empty(self) -> Bool {
+  claim never panics
   claim result == (@sequence().size == 0) and @size == @sequence().size
 
   proof live_size(@slots)
@@ -267,6 +275,7 @@ pub fn Fields.is_empty(self) -> Bool {
 }
 
 pub fn Fields.has(self, key: K) -> Bool {
+  claim never panics
   claim result == (@values_of(key).size > 0)
 
   proof values_are_in_slots(@slots, key)
@@ -275,6 +284,7 @@ pub fn Fields.has(self, key: K) -> Bool {
 
 // Returns how many times a key occurs.
 pub fn Fields.count(self, key: K) -> Size {
+  claim never panics
   claim result == @values_of(key).size
 
   proof values_are_in_slots(@slots, key)
@@ -283,6 +293,7 @@ pub fn Fields.count(self, key: K) -> Size {
 
 pub fn Fields.first(self, key: K) -> read V? {
   from self
+  claim never panics
   claim identical(result, @values_of(key).first())
 
   @nth(key, 0)
@@ -290,6 +301,7 @@ pub fn Fields.first(self, key: K) -> read V? {
 
 pub fn Fields.last(self, key: K) -> read V? {
   from self
+  claim never panics
   claim identical(result, @values_of(key).last())
 
   proof values_are_in_slots(@slots, key)
@@ -300,6 +312,7 @@ pub fn Fields.last(self, key: K) -> read V? {
 // Returns the value of a key's nth occurrence, counting from 0, or none if there isn't one.
 pub fn Fields.nth(self, key: K, n: Int) -> read V? {
   from self
+  claim never panics
   claim identical(result, @values_of(key).get(n))
 
   proof values_are_in_slots(@slots, key)
@@ -309,6 +322,7 @@ pub fn Fields.nth(self, key: K, n: Int) -> read V? {
 // Returns all of a key's values, in order.
 pub fn Fields.all(self, key: K) -> List<read V> {
   from self
+  claim never panics
   claim result.size == @values_of(key).size
   claim every n in 0..result.size { identical(result[n], @values_of(key)[n]) }
 
@@ -321,6 +335,7 @@ pub fn Fields.all(self, key: K) -> List<read V> {
 
 // Returns each key once, in the order of their first occurrences.
 pub fn Fields.keys(self) -> List<K> {
+  claim never panics
   claim identical(result, @key_order())
   claim every key: K { result.has(key) == (@values_of(key).size > 0) }
   claim every j in 0..result.size {
@@ -350,6 +365,7 @@ pub fn Fields.keys(self) -> List<K> {
 
 // Returns a copy of the fields, in order. To read them without copying, loop over `iter`.
 pub fn Fields.list<K, V: Owned + Copy>(self) -> List<Field<K, V>> {
+  claim never panics
   claim identical(result, @sequence())
 
   @slots.filter_map(slot => slot)
@@ -372,6 +388,7 @@ pub Iter<K, V> is Iterator {
       (old self).remaining().size == 0 and @remaining().size == 0
     }
 
+    claim never panics
     claim terminates
 
     while not @rest.is_empty() {

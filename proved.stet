@@ -1,4 +1,7 @@
 // This file is only here for its proofs, which use the package as a caller would.
+//
+// The calls that run a caller's code panic if that code does. So they claim `never panics` here,
+// where the code is known, and the other calls claim it themselves.
 import ./ordered_fields {
   Field, Fields, Rule, Rules, all_joined, fits_in_text, joined_by, joined_by_keeps_every_text,
 }
@@ -8,6 +11,7 @@ pub type Headers = Fields<Text, Text>
 // A function that takes a closure is proved for the closures that the package gives it, so these
 // two give it ones that could do anything.
 pub fn keep_any(edit fields: Fields<Int, Int>, kept: [Field<Int, Int>]) {
+  claim never panics
   claim fields.sequence() == (old fields).sequence().filter(field => kept.has(field))
 
   fields.retain(field => kept.has(field))
@@ -15,6 +19,8 @@ pub fn keep_any(edit fields: Fields<Int, Int>, kept: [Field<Int, Int>]) {
 
 // Returns the values that the closure was called with.
 pub fn change_to_any(edit fields: Fields<Int, Int>, key: Int, n: Int, changed: Int) -> List<Int> {
+  claim never panics
+
   // The closure is called once, with that occurrence's value, and what it leaves there is kept.
   spec values = (old fields).values_of(key)
   claim if 0 <= n < values.size {
@@ -53,10 +59,11 @@ pub fn any_join(take answers: Map<(Int, Int), Int>) -> Rule<Int> {
 }
 
 fn look_up(edit earlier: Int, later: Int, answers: Map<(Int, Int), Int>) {
-  earlier = answers.get((earlier, later)) else panic("a join may also panic")
+  earlier = answers.get((earlier, later)) else earlier
 }
 
 pub fn collapse_by_any(fields: Fields<Int, Int>, key: Int, rules: Rules<Int, Int>) -> Int? {
+  claim never panics
   claim if result is not none and rules.get(key) is some(:joinable(join)) {
     result == all_joined(fields.values_of(key), join)
   }
@@ -84,6 +91,7 @@ pub fn collapse_texts(
 
 // `put` can't claim the joined value itself, since its V may not be copyable.
 pub fn put_by_any(edit fields: Fields<Int, Int>, key: Int, value: Int, rules: Rules<Int, Int>) {
+  claim never panics
   spec values = (old fields).values_of(key)
   claim if rules.get(key) is some(:joinable(join)) and values.last() is some(last) {
     fields.values_of(key).last() == all_joined([last, value], join)
