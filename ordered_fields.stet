@@ -21,6 +21,9 @@ pub type Fields<K: Key + Copy + Owned, V: Owned> {
   claim @size == @slots.count(slot => slot is not none)
   claim every key: K { indexed_slots(@index, key) == slots_of(@slots, key) }
   claim every _, positions in @index { positions.size > 0 }
+  claim every pub method {
+    if (old self).has_few_gaps() { @has_few_gaps() }
+  }
 
 // Two collections are equal if they have the same fields in the same order, wherever their gaps
 // are.
@@ -50,6 +53,7 @@ pub Fields<K, V: Equal> is Equal {
 
 pub fn Fields.new() -> Fields<K, V> {
   claim result.sequence().size == 0
+  claim result.has_few_gaps()
 
   Fields { slots: [], index: Map(), size: 0 }
 }
@@ -57,6 +61,7 @@ pub fn Fields.new() -> Fields<K, V> {
 pub fn Fields.of(take pairs: List<(K, V)>) -> Fields<K, V> {
   claim never panics
   claim identical(result.sequence(), (old pairs).map(((key, value)) => Field { key, value }))
+  claim result.has_few_gaps()
 
   var fields = Fields<K, V>.new()
   for (key, value) in take pairs { fields.add(key, value) }
@@ -249,6 +254,7 @@ pub fn Fields.remove(edit self, key: K) -> ignorable List<V> {
 // Removes the fields for which keep returns false, in one pass.
 pub fn Fields.retain(edit self, keep: fn(Field<K, V>) -> Bool) {
   claim identical(@sequence(), (old self).sequence().filter(keep))
+  claim @has_few_gaps()
 
   before = replace(edit self, Fields.new())
   for at, slot in take before.slots {
@@ -262,6 +268,7 @@ pub fn Fields.retain(edit self, keep: fn(Field<K, V>) -> Bool) {
 // they outnumber the fields, which spreads the cost over the removals that made them.
 fn Fields.compact_if_sparse(edit self) {
   claim identical(@sequence(), (old self).sequence())
+  claim @has_few_gaps()
 
   if @slots.size - @size > @size { @retain(_ => true) }
 }

@@ -25,6 +25,10 @@ pub spec fn Fields.offends(self, key: K, rules: Rules<K, V>) -> Bool {
   @values_of(key).size > 1 and rules.get(key) is none | some(:single)
 }
 
+// The gaps that removals left don't outnumber the fields. This is what keeps a pass over the slots
+// in proportion to the fields that are there now.
+spec fn Fields.has_few_gaps(self) -> Bool { @slots.size <= 2 * @size }
+
 // The values joined from first to last. It's none if there are none, or if a join panics or never
 // ends.
 pub spec fn all_joined<V: Owned + Copy>(values: [V], join: fn(edit V, V)) -> V? {
