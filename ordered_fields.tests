@@ -91,6 +91,17 @@ test "retain keeps the order of what's left" {
   expect fields.last("a") == "5" and not fields.has("b")
 }
 
+test "retain asks about each field once, in order, even if two are alike" {
+  var fields = parsed("a=1 gone=0 b=2 a=1 b=3"), seen = Set<Text>(), asked = List<Text>()
+  fields.remove("gone")
+  fields.retain(field => {
+    asked.push(field.value)
+    seen.add(field.key)
+  })
+
+  expect asked == ["1", "2", "1", "3"] and written(fields) == "a=1 b=2"
+}
+
 test "equality goes by the fields and their order, and not by past edits" {
   var fields = parsed("a=1 gone=0 b=2")
   fields.remove("gone")

@@ -44,9 +44,31 @@ fn run_calls(key_count: Size) {
     map.size == key_count and map[keys[0]].count(",") == repeats - 1
   })
 
+  timed("  collapse with no rules", () => {
+    map = form.collapse(Rules<Text, Text>()) catch e {
+      return repeats > 1 and e.repeats.size == key_count
+    }
+
+    repeats == 1 and map.size == total
+  })
+
+  timed("  list and compare", () => {
+    form == Form.of(form.list().map(field => (copy field.key, copy field.value)))
+  })
+
+  timed("  edit each occurrence", () => {
+    for n in 0..total {
+      if not form.edit_nth(keys[n % key_count], n / key_count, (edit value) => value.add("!")) {
+        return false
+      }
+    }
+
+    form.iter().all(field => field.value.ends_with("!"))
+  })
+
   timed("  replace each occurrence", () => {
     for n in 0..total {
-      if form.replace_nth(keys[n % key_count], n / key_count, "") != "{n}" { return false }
+      if form.replace_nth(keys[n % key_count], n / key_count, "") != "{n}!" { return false }
     }
 
     form.iter().all(field => field.value.is_empty())
@@ -66,6 +88,21 @@ fn run_calls(key_count: Size) {
     }
 
     form.is_empty()
+  })
+
+  form = interleaved(keys)
+  timed("  remove each occurrence, newest first", () => {
+    for n in reverse 0..total {
+      if form.remove_nth(keys[n % key_count], n / key_count) != "{n}" { return false }
+    }
+
+    form.is_empty()
+  })
+
+  form = interleaved(keys)
+  timed("  retain a tenth", () => {
+    form.retain(field => field.value.ends_with("0"))
+    form.size == total / 10
   })
 
   form = interleaved(keys)
