@@ -133,6 +133,7 @@ fn Fields.one_value<K, V: Owned + Copy>(self, key: K, rules: Rules<K, V>) -> V? 
       values = @all(key)
       var joined: V = values[0]
       for at, value in values[1..] {
+        // What's been built so far is the join of every value before this one.
         invariant identical(some(joined), all_joined(@values_of(key)[..at + 1], join))
 
         join(edit joined, value)

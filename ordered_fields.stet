@@ -33,13 +33,11 @@ pub Fields<K, V: Equal> is Equal {
     claim result == (@sequence() == other.sequence())
 
     proof live_size(@slots)
-    proof live_size(other.slots)
     if @size != other.size { return false }
     var others = other.iter()
     for at, slot in @slots {
       spec done = live(@slots[..at])
 
-      invariant done.size <= other.sequence().size
       invariant done == other.sequence()[..done.size]
       invariant identical(others.remaining(), other.sequence()[done.size..])
 

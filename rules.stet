@@ -29,19 +29,7 @@ pub proof fn joined_by_keeps_every_text(values: [Text], separator: Str) {
   }
 
   if values.size > 1 {
-    front = values[..values.size - 1]
-    joined_by_keeps_every_text(front, separator)
-    if joined_by(separator) is :joinable(join) and all_joined(front, join) is some(earlier) {
-      two_texts_joined(earlier, values[values.size - 1], separator)
-    }
-  }
-}
-
-proof fn two_texts_joined(earlier: Text, later: Text, separator: Str) {
-  require fits_in_text(earlier + separator + later)
-  claim if joined_by(separator) is :joinable(join)
-      and two_joined(earlier, later, join) returns joined {
-    joined == earlier + separator + later
+    joined_by_keeps_every_text(values[..values.size - 1], separator)
   }
 }
 
