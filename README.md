@@ -55,7 +55,7 @@ with that key. An edit's cost is amortized.
 | `collapse(rules)` | Returns a Map in the order of `keys()`, or fails with every offending repeat. | n |
 | `==` | Says whether two have the same fields in the same order. | n |
 
-test/large.stet times the main calls on a million fields. Each took from 10 to 400 ms in all.
+test/large.stet times the main calls on a million fields. Each took under 400 ms in all.
 
 ## Rules
 `Rules` is a Map from keys to rules, which only `put` and `collapse` look at. A rule only matters
@@ -73,21 +73,49 @@ repeat and can't be joined, such as Set-Cookie. Take their values out with `remo
 collapse.
 
 ## What's proved
-- `add`, `replace_nth`, `remove_nth`, `remove` and `retain` change the sequence exactly as the table
-  says, and `edit_nth` changes nothing but that occurrence's value.
-- `first`, `last`, `nth`, `all`, `has`, `count` and `list` give what a search of the sequence would.
-- Editing one key, with `put` too, leaves all other fields as they were, in the same relative order.
+**Reading**
+- `first`, `last`, `nth`, `all`, `has`, `count`, `size`, `is_empty` and `list` give what a search of
+  the sequence would.
+- `iter` gives every field once, in order, and then ends.
+- `keys()` gives each key once, in the order of their first occurrences.
+- `==` is true exactly when both have the same fields in the same order.
+
+**Editing**
+- `of`, `add`, `replace_nth`, `remove_nth`, `remove` and `retain` make or change the sequence exactly
+  as the table says.
 - Setting a key replaces its first occurrence in place and removes the rest.
-- Collapsing never joins the values of a key that wasn't declared joinable: such a key gets its last
-  value, untouched.
-- Collapsing fails exactly when a key that's single or has no rule is repeated, and then names those
-  keys and no others, with their counts. Otherwise the map has every key, and no others.
-- `put` refuses a field exactly when its key is single and already there, and then changes nothing.
+- `edit_nth` calls its closure once with that occurrence's value, keeps what the closure leaves, and
+  changes nothing else.
+- Editing one key, with `put` too, leaves all other fields as they were, in the same relative order.
+- `put` refuses a field exactly when its key is single and already there. It then names that key and
+  changes nothing.
+- Otherwise `put` does what the table of rules says. A replaced value takes the key's first place. A
+  joined one goes on to the last occurrence, which stays in its place, as the earlier ones do.
+- The gaps that removals leave never outnumber the fields.
 
-The code is generic, and the proofs are checked with Text or Int keys and values, for calls that
-return.
+**Collapsing**
+- It fails exactly when a key that's single or has no rule is repeated. It then lists those keys and
+  no others, each once and in the order of `keys()`, with its count and whether it's single.
+- Otherwise the map has every key and no others, in the order of `keys()`.
+- It never joins the values of a key that wasn't declared joinable: such a key gets its last value,
+  untouched.
+- A key that occurs once keeps its value, whatever its rule.
+- A joinable key gets all of its values, joined from first to last by its own rule.
+- With `joined_by`, that's every text in order, with the separator between each and the next.
 
-These are only tested, by examples and by comparing the package with a plain list: the values that
-a joinable key and `edit_nth` give, where `put` leaves a replaced or joined value, the order of
-`keys()`, of the map and of the repeats, `is_single`, `iter`, `==` and the messages of failures. The
-costs are only measured.
+No call in the table panics, unless a closure or a join of yours does, or memory runs out.
+
+### Where the proofs stop
+- The code is generic, and the proofs are checked with Text or Int keys and values. To rely on one
+  for your own types, put a claim on your function that calls the package.
+- Closures and joins are stood in for by the ones in proved.stet, which can give any answer for Int
+  values. The claims about the value that `edit_nth` or a joining `put` leaves are there too.
+- A join of your own is proved to be given every value. Whether it keeps them is up to it.
+- `retain` is proved for a test that only looks at the field.
+
+### What's only tested
+- The messages of failures, `retain` with a closure that has state, and values that can't be copied.
+- The costs are only measured, apart from the limit on gaps.
+
+tests/model.tests also runs generated edits on both the package and a plain list, and compares every
+read and collapse after each one.
