@@ -35,7 +35,8 @@ don't compile for values that can't be copied, such as a `unique type`. Read tho
 take them out with `remove`. `==` needs values that can be compared.
 
 A key's occurrences are numbered from 0. In the costs, n is the number of fields and k the number
-with that key. An edit's cost is amortized.
+with that key. An edit's cost is amortized. A call that names a key also takes the time to hash it,
+and a call that costs n may hash every key.
 
 | Call | What it does | Cost |
 |-|-|-|
@@ -56,6 +57,8 @@ with that key. An edit's cost is amortized.
 | `==` | Says whether two have the same fields in the same order. | n |
 
 test/large.stet times the main calls on a million fields. Each took under 400 ms in all.
+
+Like a Map, a collection keeps room for the most keys that it has had. `retain` frees that room.
 
 ## Rules
 `Rules` is a Map from keys to rules, which only `put` and `collapse` look at. A rule only matters
@@ -115,7 +118,8 @@ No call in the table panics, unless a closure or a join of yours does, or memory
 
 ### What's only tested
 - The messages of failures, `retain` with a closure that has state, and values that can't be copied.
-- The costs are only measured, apart from the limit on gaps.
+- The costs, apart from the limit on gaps. test/costs.stet checks that a call on one key isn't slowed
+  by the other fields, however many or long they are.
 
 tests/model.tests also runs generated edits on both the package and a plain list, and compares every
 read and collapse after each one.

@@ -268,7 +268,53 @@ fn Fields.compact_if_sparse(edit self) {
   claim identical(@sequence(), (old self).sequence())
   claim @has_few_gaps()
 
-  if @slots.size - @size > @size { @retain(_ => true) }
+  if @slots.size - @size <= @size { return }
+
+  new_slots = places_of(@slots)
+  prove every key, positions in @index { positions.items() == slots_of(@slots, key) }
+  renumber(edit @index, new_slots)
+  prove every key: K {
+    indexed_slots(@index, key) == slots_of(without_gaps(@slots), key)
+  } by {
+    key_renumbered(@slots, key)
+  }
+
+  @slots.retain(slot => slot is not none)
+  @slots.shrink_to_fit()
+  proof gaps_closed(old @slots)
+}
+
+// The index is edited where it is. To rebuild it, or even shrink it, would hash every key, and then
+// one long key would slow the removals of all the others.
+fn renumber<K: Key>(edit index: Map<K, Deque<Size>>, new_slots: [Size]) {
+  proved require every _, positions in index {
+    every at in positions.items() { at < new_slots.size }
+  }
+
+  claim never panics
+  claim every key: K { index.has(key) == (old index).has(key) }
+  claim every key: K {
+    indexed_slots(index, key) == indexed_slots(old index, key).map(at => new_slots[at])
+  }
+
+  for _, edit positions in index { positions = Deque.of(positions.map(at => new_slots[at])) }
+}
+
+// Returns, for each slot, the number of fields before it.
+fn places_of<K, V>(slots: [Field<K, V>?]) -> List<Size> {
+  claim result.size == slots.size
+  claim every at in 0..slots.size { result[at] == live(slots[..at]).size }
+
+  var places = List<Size>(), fields_before: Size = 0
+  for at, slot in slots {
+    invariant places.size == at and fields_before == live(slots[..at]).size
+    invariant every done in 0..at { places[done] == live(slots[..done]).size }
+
+    places.push(fields_before)
+    if slot is not none { fields_before += 1 }
+  }
+
+  places
 }
 
 pub fn Fields.is_empty(self) -> Bool {

@@ -72,3 +72,29 @@ proof fn live_size<K, V>(slots: [Field<K, V>?]) {
 
   if slots.size > 0 { live_size(slots[..slots.size - 1]) }
 }
+
+spec fn without_gaps<K, V>(slots: [Field<K, V>?]) -> List<Field<K, V>?> {
+  slots.filter(slot => slot is not none)
+}
+
+// Closing the gaps keeps every field, and nothing else.
+proof fn gaps_closed<K, V>(slots: [Field<K, V>?]) {
+  claim identical(live(without_gaps(slots)), live(slots))
+  claim without_gaps(slots).size == live(slots).size
+  claim without_gaps(slots).count(slot => slot is not none) == slots.count(slot => slot is not none)
+
+  if slots.size > 0 { gaps_closed(slots[..slots.size - 1]) }
+}
+
+// Once the gaps are closed, a field's slot is the number of fields that were before it.
+proof fn key_renumbered<K: Key, V>(slots: [Field<K, V>?], key: K) {
+  spec before = slots_of(slots, key)
+  spec after = slots_of(without_gaps(slots), key)
+  claim after.size == before.size
+  claim every n in 0..before.size { after[n] == live(slots[..before[n]]).size }
+
+  if slots.size > 0 {
+    key_renumbered(slots[..slots.size - 1], key)
+    gaps_closed(slots[..slots.size - 1])
+  }
+}

@@ -1,5 +1,5 @@
 // Checks that a call on one key doesn't pay for the fields that it leaves alone. Each job takes a
-// few hundredths of a second, and is stopped if it uses a second of CPU time.
+// tenth of a second or less, and is stopped if it uses a second of CPU time.
 import random
 import tasks
 
@@ -8,15 +8,15 @@ import ordered_fields { Fields, Rules, joined_by }
 type Form = Fields<Text, Text>
 
 // The ways in which the rest of a form can be large.
-type Bystanders = long_key | long_value | many_keys | many_repeats
+type Bystanders = long_key | long_value | many_keys | many_repeats | many_removed_keys
 
 type Call = add | put | set | replace_nth | edit_nth | remove_nth | remove | look_up
 
-const limits = tasks.Limits { cpu: :total(1s) }
 const keys: List<Text> = ["replaced", "joined", "plain"]
 const rules = Rules<Text, Text>.of_pairs([("replaced", :replaceable), ("joined", joined_by(","))])
 
-fn check_job(job: Str, run: concurrent fn() -> Bool) {
+fn check_job(job: Str, memory: Int = 256 << 20, run: concurrent fn() -> Bool) {
+  limits = tasks.Limits { cpu: :total(1s), memory }
   is_right = tasks.isolated(limits: limits, run) catch e { panic("{job}: {e}") }
   if not is_right { panic("{job}: wrong answer") }
 }
@@ -33,12 +33,18 @@ fn move_repeats_beside_a_long_key() -> Bool {
 }
 
 fn form_of(bystanders: Bystanders) -> Form {
-  Form.of(match bystanders {
+  var form = Form.of(match bystanders {
     :long_key => [("x".repeat(8 << 20), "")]
     :long_value => [("x", "x".repeat(8 << 20))]
-    :many_keys => List.filled_by(100_000, n => ("x{n}", ""))
+    :many_keys | :many_removed_keys => List.filled_by(100_000, n => ("x{n}", ""))
     :many_repeats => List.filled_by(100_000, n => ("x", "{n}"))
   })
+
+  if bystanders is :many_removed_keys {
+    for key in form.keys() { form.remove(key) }
+  }
+
+  form
 }
 
 // Makes every call that names a key, in a random order, on keys that the bystanders don't have.
@@ -72,10 +78,22 @@ fn lookups_agree(form: Form, key: Text, n: Int) -> Bool {
     and form.nth(key, n) == values.get(n)
 }
 
+// If each key kept the room for the repeats that it once had, this would need 16 MB.
+fn set_each_key_after_many_repeats() -> Bool {
+  var form = Fields<Int, Int>.new()
+  for key in 0..1000 {
+    for n in 0..2000 { form.add(key, n) }
+    form.set(key, 0)
+  }
+
+  form.size == 1000
+}
+
 fn main() {
   for bystanders in Bystanders.all {
     check_job("random calls beside {bystanders}", () => call_at_random_beside(bystanders))
   }
 
   check_job("moving repeats beside a long key", () => move_repeats_beside_a_long_key())
+  check_job("setting keys that had many repeats", 4 << 20, () => set_each_key_after_many_repeats())
 }
