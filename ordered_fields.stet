@@ -298,6 +298,10 @@ fn renumber<K: Key>(edit index: Map<K, Deque<Size>>, new_slots: [Size]) {
   }
 
   for _, edit positions in index { positions = Deque.of(positions.map(at => new_slots[at])) }
+  prove every key, positions in index {
+    (old index).get(key) is some(before)
+      and positions.items() == before.items().map(at => new_slots[at])
+  }
 }
 
 // Returns, for each slot, the number of fields before it.

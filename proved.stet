@@ -121,3 +121,14 @@ pub fn put_text(
     fields.last(key) is some(joined) and joined == last + separator + value
   }
 }
+
+// A caller can prove that editing one key leaves each other key's values alone, with no steps of
+// its own, and for its own types too.
+pub type Name = host | accept | other(Text)
+pub data Upload { file_name: Text?, bytes: List<u8> }
+
+pub fn set_host(edit form: Fields<Name, Upload>, take upload: Upload) {
+  claim form.values_of(:accept) == (old form).values_of(:accept)
+
+  form.set(:host, upload)
+}

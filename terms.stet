@@ -17,6 +17,22 @@ pub spec fn Fields.key_order(self) -> List<K> { keys_in(@sequence()) }
 
 // The fields of all other keys are the same in both, and in the same relative order.
 pub spec fn Fields.differs_only_at(self, key: K, other: Fields<K, V>) -> Bool {
+  // So every other key has the same values in both.
+  claim if result {
+    every kept: K {
+      kept == key or identical(@values_of(kept), other.values_of(kept))
+    }
+  }
+
+  prove every kept: K {
+    kept == key
+      or (identical(values_in(others_in(@sequence(), key), kept), @values_of(kept))
+        and identical(values_in(others_in(other.sequence(), key), kept), other.values_of(kept)))
+  } by {
+    others_have_same_values(@sequence(), key, kept)
+    others_have_same_values(other.sequence(), key, kept)
+  }
+
   identical(others_in(@sequence(), key), others_in(other.sequence(), key))
 }
 

@@ -96,3 +96,11 @@ proof fn others_stay<K: Key, V>(before: [Field<K, V>?], after: [Field<K, V>?], k
     others_stay(before[..before.size - 1], after[..after.size - 1], key)
   }
 }
+
+proof fn others_have_same_values<K: Key, V>(fields: [Field<K, V>], key: K, kept: K) {
+  claim kept == key or identical(values_in(others_in(fields, key), kept), values_in(fields, kept))
+
+  if fields.size > 0 {
+    others_have_same_values(fields[..fields.size - 1], key, kept)
+  }
+}
