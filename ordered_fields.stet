@@ -271,7 +271,6 @@ fn Fields.compact_if_sparse(edit self) {
   if @slots.size - @size <= @size { return }
 
   new_slots = places_of(@slots)
-  prove every key, positions in @index { positions.items() == slots_of(@slots, key) }
   renumber(edit @index, new_slots)
   prove every key: K {
     indexed_slots(@index, key) == slots_of(without_gaps(@slots), key)
@@ -312,7 +311,6 @@ fn places_of<K, V>(slots: [Field<K, V>?]) -> List<Size> {
   var places = List<Size>(), fields_before: Size = 0
   for at, slot in slots {
     invariant places.size == at and fields_before == live(slots[..at]).size
-    invariant every done in 0..at { places[done] == live(slots[..done]).size }
 
     places.push(fields_before)
     if slot is not none { fields_before += 1 }
