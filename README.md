@@ -32,7 +32,8 @@ demo/main.stet is a longer program that uses the package.
 Keys can be of any type that a Map's can, if it can be copied and holds no borrow. Values can be of
 any type that holds no borrow and may be dropped. But `list` and `collapse` return copies, so they
 don't compile for values that can't be copied, such as a `unique type`. Read those with `iter`, or
-take them out with `remove`. `==` needs values that can be compared.
+take them out with `remove`. `==` needs values that can be compared. A value that `put` refuses, or
+that `replace_nth` has no place for, is dropped.
 
 A key's occurrences are numbered from 0. In the costs, n is the number of fields and k the number
 with that key. An edit's cost is amortized. A call that names a key also takes the time to hash it,
@@ -58,7 +59,11 @@ and a call that costs n may hash every key.
 
 test/large.stet times the main calls on a million fields. Each took under 400 ms in all.
 
-Like a Map, a collection keeps room for the most keys that it has had. `retain` frees that room.
+- To remove many fields, use `retain`. A loop of `remove_nth` in the middle of one key's occurrences
+  takes quadratic time.
+- `iter` steps over the gaps that removals leave, so even its first field can cost n. Don't call it
+  afresh for each field, as a queue would.
+- Like a Map, a collection keeps room for the most keys that it has had. `retain` frees that room.
 
 ## Rules
 `Rules` is a Map from keys to rules, which only `put` and `collapse` look at. A rule only matters
@@ -75,6 +80,9 @@ when its key repeats.
 repeat and can't be joined, such as Set-Cookie. Take their values out with `remove` before you
 collapse.
 
+A failure's message has the keys as they were sent. `Log.line` escapes them, and `Console.print`
+doesn't.
+
 ## What's proved
 **Reading**
 - `first`, `last`, `nth`, `all`, `has`, `count`, `size`, `is_empty` and `list` give what a search of
@@ -90,6 +98,7 @@ collapse.
 - `edit_nth` calls its closure once with that occurrence's value, keeps what the closure leaves, and
   changes nothing else.
 - Editing one key, with `put` too, leaves all other fields as they were, in the same relative order.
+  So every other key has the values that it had.
 - `put` refuses a field exactly when its key is single and already there. It then names that key and
   changes nothing.
 - Otherwise `put` does what the table of rules says. A replaced value takes the key's first place. A
@@ -118,6 +127,7 @@ No call in the table panics, unless a closure or a join of yours does, or memory
 
 ### What's only tested
 - The messages of failures, `retain` with a closure that has state, and values that can't be copied.
+- That each call returns. The claims say what's true once it has.
 - The costs, apart from the limit on gaps. test/costs.stet checks that a call on one key isn't slowed
   by the other fields, however many or long they are.
 
