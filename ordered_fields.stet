@@ -3,17 +3,20 @@
 
 pub module
 
-part rules, collapse, terms, proofs/slots, proofs/edits
+part matching, rules, collapse, terms, proofs/slots, proofs/edits
 
 const stale_index = "the index only has slots that hold a field"
 
 pub data Field<K, V> { key: K, value: V }
 
-// Keys are compared with `==`, so lower the case of header names before you pass them.
+// Keys match exactly, unless the collection was made by `matched_by`. A call that names a key takes
+// any spelling that matches, and each field keeps the spelling that it was added with.
 pub type Fields<K: Key + Copy + Owned, V: Owned> {
   // The fields, in order. A slot is none if its field was removed.
   slots: List<Field<K, V>?>,
-  // The slots that each key occurs in, in ascending order. A key that doesn't occur has no entry.
+  matching: Matching<K>,
+  // For each standard form, the slots that its key occurs in, in ascending order. A key that
+  // doesn't occur has no entry.
   index: Map<K, Deque<Size>>,
   // The number of fields, counting every repeat.
   pub readonly size: Size,
@@ -26,7 +29,7 @@ pub type Fields<K: Key + Copy + Owned, V: Owned> {
   }
 
 // Two collections are equal if they have the same fields in the same order, wherever their gaps
-// are.
+// are. Spelling counts, and the way that they match keys doesn't.
 pub Fields<K, V: Equal> is Equal {
   fn equals(self, other: Self) -> Bool {
     claim never panics
@@ -53,7 +56,7 @@ pub fn Fields.new() -> Fields<K, V> {
   claim result.sequence().size == 0
   claim result.has_few_gaps()
 
-  Fields { slots: [], index: Map(), size: 0 }
+  Fields { slots: [], matching: exactly, index: Map(), size: 0 }
 }
 
 pub fn Fields.of(take pairs: List<(K, V)>) -> Fields<K, V> {
@@ -66,19 +69,31 @@ pub fn Fields.of(take pairs: List<(K, V)>) -> Fields<K, V> {
   fields
 }
 
+// Returns a collection in which two keys match if `form` gives them the same standard form. For
+// header names, pass `header_form`.
+pub fn Fields.matched_by(take form: fn(K) -> K, take pairs: List<(K, V)> = []) -> Fields<K, V> {
+  claim never panics
+  claim identical(result.sequence(), (old pairs).map(((key, value)) => Field { key, value }))
+  claim result.has_few_gaps()
+
+  var fields = Fields<K, V> { slots: [], matching: by_form(_, form), index: Map(), size: 0 }
+  for (key, value) in take pairs { fields.add(key, value) }
+  fields
+}
+
 // Adds a field at the end, whether or not its key is already there.
 pub fn Fields.add(edit self, take key: K, take value: V) {
   claim never panics
   claim identical(@sequence(), (old self).sequence() + [Field { key: old key, value: old value }])
   claim @differs_only_at(old key, old self)
 
-  @index.get_or_insert(key, Deque()).push_back(@slots.size)
+  @index.get_or_insert(@chosen_form(key) else key, Deque()).push_back(@slots.size)
   @slots.push(Field { key, value })
   @size += 1
 }
 
-// Replaces a key's first occurrence in place and removes the rest. If the key is absent, it's added
-// at the end.
+// Replaces the value of a key's first occurrence and removes the rest. If the key is absent, it's
+// added at the end.
 pub fn Fields.set(edit self, take key: K, take value: V) {
   claim never panics
   spec fields = (old self).sequence()
@@ -96,7 +111,7 @@ pub fn Fields.set(edit self, take key: K, take value: V) {
   spec found = slots_of(before, key)
   proof places_are_slots(before, key)
   proof values_are_in_slots(before, key)
-  edit positions = @index.get(key) else return @add(key, value)
+  edit positions = @index.get(@chosen_form(key) else key) else return @add(key, value)
   while positions.size > 1 {
     invariant 1 <= positions.size <= found.size and positions.items() == found[..positions.size]
     invariant @size == @slots.count(slot => slot is not none)
@@ -112,7 +127,8 @@ pub fn Fields.set(edit self, take key: K, take value: V) {
     @size -= 1
   }
 
-  @slots[positions[0]] = Field { key, value }
+  edit kept = @slots[positions[0]] else panic(stale_index)
+  kept.value = value
   proof others_stay(before, @slots, old key)
   proof only_slot(@slots, old key, found[0])
   proof other_keys_stay(before, @slots, old key)
@@ -196,10 +212,11 @@ pub fn Fields.remove_nth(edit self, key: K, n: Int) -> V? {
 
   proof values_are_in_slots(@slots, key)
   proof places_are_slots(@slots, key)
-  edit positions = try @index.get(key)
+  form = @chosen_form(key)
+  edit positions = try @index.get(form else key)
   if not 0 <= n < positions.size { return none }
   field = @slots[positions.remove(n)].take() else panic(stale_index)
-  if positions.is_empty() { @index.swap_remove(key) }
+  if positions.is_empty() { @index.swap_remove(form else key) }
   @size -= 1
   proof slot_emptied(old @slots, key, n)
   proof field_removed(old @slots, slots_of(old @slots, key)[n])
@@ -219,7 +236,7 @@ pub fn Fields.remove(edit self, key: K) -> ignorable List<V> {
   proof values_are_in_slots(@slots, key)
   proof if slots_of(@slots, key).size == 0 { key_removed(@slots, @slots, key) }
   var values = List<V>()
-  positions = @index.swap_remove(key) else return values
+  positions = @index.swap_remove(@chosen_form(key) else key) else return values
   spec before = @slots
   for n, at in positions {
     invariant identical(values, values_in(live(before), key)[..n])
@@ -254,8 +271,10 @@ pub fn Fields.retain(edit self, keep: fn(Field<K, V>) -> Bool) {
   claim identical(@sequence(), (old self).sequence().filter(keep))
   claim @has_few_gaps()
 
-  before = replace(edit self, Fields.new())
-  for at, slot in take before.slots {
+  before = replace(edit @slots, [])
+  @index = Map()
+  @size = 0
+  for at, slot in take before {
     invariant identical(@sequence(), live((old @slots)[..at]).filter(keep))
 
     if take slot is some(field) and keep(field) { @add(field.key, field.value) }
@@ -332,7 +351,7 @@ pub fn Fields.has(self, key: K) -> Bool {
   claim result == (@values_of(key).size > 0)
 
   proof values_are_in_slots(@slots, key)
-  @index.has(key)
+  @positions(key) is not none
 }
 
 // Returns how many times a key occurs.
@@ -341,7 +360,7 @@ pub fn Fields.count(self, key: K) -> Size {
   claim result == @values_of(key).size
 
   proof values_are_in_slots(@slots, key)
-  @index.get(key)?.size else 0
+  @positions(key)?.size else 0
 }
 
 pub fn Fields.first(self, key: K) -> read V? {
@@ -358,7 +377,7 @@ pub fn Fields.last(self, key: K) -> read V? {
   claim identical(result, @values_of(key).last())
 
   proof values_are_in_slots(@slots, key)
-  positions = try @index.get(key)
+  positions = try @positions(key)
   @field_at(try positions.last()).value
 }
 
@@ -381,12 +400,12 @@ pub fn Fields.all(self, key: K) -> List<read V> {
 
   proof values_are_in_slots(@slots, key)
   var values = List<read V>()
-  positions = @index.get(key) else return values
+  positions = @positions(key) else return values
   for at in positions { values.push(@field_at(at).value) }
   values
 }
 
-// Returns each key once, in the order of their first occurrences.
+// Returns each key once, in the order of their first occurrences and spelled as those are.
 pub fn Fields.keys(self) -> List<K> {
   claim never panics
   claim identical(result, @key_order())
@@ -456,7 +475,14 @@ pub Iter<K, V> is Iterator {
   }
 }
 
+// Returns the slots of a key's occurrences, or none if it has none.
+fn Fields.positions(self, key: K) -> read Deque<Size>? {
+  from self
+
+  @index.get(@chosen_form(key) else key)
+}
+
 // Returns the slot of a key's nth occurrence.
-fn Fields.position(self, key: K, n: Int) -> Size? { try (try @index.get(key)).get(n) }
+fn Fields.position(self, key: K, n: Int) -> Size? { try (try @positions(key)).get(n) }
 
 fn Fields.field_at(self, at: Size) -> read Field<K, V> { @slots[at] else panic(stale_index) }

@@ -1,0 +1,99 @@
+// Collections whose keys match in more than one spelling.
+import ordered_fields { Field, Fields, header_form }
+
+type Headers = Fields<Text, Text>
+
+const sent: List<(Text, Text)> = [
+  ("Host", "a"),
+  ("Accept", "x"),
+  ("HOST", "b"),
+  ("accept", "y"),
+  ("X-Id", "1"),
+]
+
+fn request() -> Headers { Headers.matched_by(header_form, sent) }
+
+fn written(fields: Headers) -> Text {
+  fields.iter().map(field => "{field.key}={field.value}").join(" ")
+}
+
+test "a key is found by any spelling, and its fields keep their own" {
+  headers = request()
+  expect headers.has("host") and headers.count("host") == 2 and headers.all("hosT") == ["a", "b"]
+  expect headers.first("host") == "a" and headers.last("host") == "b"
+  expect headers.nth("hOsT", 1) == "b"
+  expect headers.keys() == ["Host", "Accept", "X-Id"]
+  expect written(headers) == "Host=a Accept=x HOST=b accept=y X-Id=1"
+  expect headers.list()[2] == Field { key: "HOST", value: "b" }
+}
+
+test "a collection that's made without a choice matches exactly" {
+  headers = Headers.of(sent)
+  expect headers.keys().size == 5 and not headers.has("host")
+}
+
+test "edits take any spelling, and change no field's" {
+  var headers = request()
+  headers.set("ACCEPT", "z")
+  headers.set("vIa", "p")
+  expect written(headers) == "Host=a Accept=z HOST=b X-Id=1 vIa=p"
+
+  expect headers.replace_nth("host", 1, "c") == "b"
+  expect headers.remove_nth("host", 0) == "a"
+  expect written(headers) == "Accept=z HOST=c X-Id=1 vIa=p"
+  expect headers.keys() == ["Accept", "HOST", "X-Id", "vIa"]
+
+  expect headers.edit_nth("x-ID", 0, (edit value) => value.add("0"))
+  expect headers.remove_nth("hoSt", 0) == "c" and not headers.has("HOST")
+  expect written(headers) == "Accept=z X-Id=10 vIa=p"
+}
+
+test "a copy has the choice, and keeps it when it's filtered or emptied" {
+  original = request()
+  var headers = copy original
+  headers.retain(field => field.key == "HOST")
+  expect headers.size == 1 and headers.first("host") == "b"
+  expect headers.remove("Host") == ["b"] and headers.is_empty()
+  headers.add("ETag", "e")
+  expect headers.first("etag") == "e"
+  expect written(original) == "Host=a Accept=x HOST=b accept=y X-Id=1"
+}
+
+test "equality goes by spelling, and not by the choice" {
+  expect request() == Headers.of(sent)
+  var respelled = copy sent
+  respelled[2] = ("host", "b")
+  expect request() != each(Headers.of(respelled), Headers.matched_by(header_form, respelled))
+}
+
+const near_misses: List<Text> = ["É", "é", "k", "\u{212A}", "[", "\{", "Host", "Host "]
+
+test "header names only ignore the case of A to Z" {
+  var headers = Headers.matched_by(header_form)
+  for name in near_misses { headers.add(name, "") }
+  expect headers.keys() == near_misses
+  expect header_form("@AZ[`az\{") == "@az[`az\{"
+}
+
+// The form of "x-x-a" is "x-a", whose own form is "a".
+fn without_x(name: Str) -> Text { name.trim_prefix("x-") }
+
+fn prefixed() -> Headers {
+  Headers.matched_by(without_x, [("x-x-a", "1"), ("x-a", "2"), ("a", "3")])
+}
+
+test "the form of a form is never used" {
+  var fields = prefixed()
+  fields.retain(_ => true)
+  expect fields.all("x-a") == ["2", "3"] and fields.all("x-x-a") == ["1"]
+  fields.set("x-x-x-a", "4")
+  expect fields.remove_nth("x-x-a", 0) == "1"
+  expect fields.keys() == ["x-a", "x-x-x-a"] and fields.all("x-x-x-a") == ["4"]
+}
+
+fn last_digit(number: Int) -> Int { number % 10 }
+
+test "keys of any type can have a form" {
+  fields = Fields<Int, Text>.matched_by(last_digit, [(12, "a"), (7, "b"), (22, "c")])
+  expect fields.all(2) == ["a", "c"] and fields.keys() == [12, 7]
+}
