@@ -405,6 +405,16 @@ pub fn Fields.all(self, key: K) -> List<read V> {
   values
 }
 
+// Returns all of a key's fields, in order, each with the spelling that it was added with.
+pub fn Fields.occurrences(self, key: K) -> List<read Field<K, V>> {
+  from self
+
+  var fields = List<read Field<K, V>>()
+  positions = @positions(key) else return fields
+  for at in positions { fields.push(@field_at(at)) }
+  fields
+}
+
 // Returns each key once, in the order of their first occurrences and spelled as those are.
 pub fn Fields.keys(self) -> List<K> {
   claim never panics

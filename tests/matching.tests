@@ -27,6 +27,13 @@ test "a key is found by any spelling, and its fields keep their own" {
   expect headers.list()[2] == Field { key: "HOST", value: "b" }
 }
 
+test "a key's occurrences can be read with their spellings" {
+  headers = request()
+  expect headers.occurrences("host").map(field => "{field.key}={field.value}")
+    == ["Host=a", "HOST=b"]
+  expect headers.occurrences("via").is_empty()
+}
+
 test "a collection that's made without a choice matches exactly" {
   headers = Headers.of(sent)
   expect headers.keys().size == 5 and not headers.has("host")

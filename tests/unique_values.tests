@@ -21,6 +21,7 @@ test "values that can't be copied can be read" {
   expect form.has("a") and form.count("a") == 2
   expect form.first("a")?.bytes == 1 and form.last("a")?.bytes == 3 and form.nth("b", 0)?.bytes == 2
   expect form.all("a").map(upload => upload.bytes) == [1, 3]
+  expect form.occurrences("a").map(field => field.value.bytes) == [1, 3]
 }
 
 test "values that can't be copied can be edited and taken out" {
