@@ -11,7 +11,8 @@ pub type Rule<V> =
   | joinable(fn(edit V, V))
 
 // Rules are kept apart from the fields, so that one set of them serves every message. A key that
-// has no rule may repeat, and its values are never joined or dropped.
+// has no rule may repeat, and its values are never joined or dropped. A rule covers every key that
+// matches its own, and a key that two rules cover is single.
 pub type Rules<K: Key, V> = Map<K, Rule<V>>
 
 // Returns the rule that joins texts with a separator between them, such as ", ".
@@ -40,7 +41,7 @@ fn append_text(edit joined: Text, later: Text, separator: Str) {
   joined.add(later)
 }
 
-// `put` was given a single key that's already there.
+// `put` was given a single key that's already there. This has its standard form.
 pub data Duplicate<K> { key: K }
 
 pub Duplicate<K: Shown> is Shown {
@@ -84,10 +85,26 @@ pub fn Fields.put(edit self, take key: K, take value: V, rules: Rules<K, V>) fai
   count = @count(key)
   if count == 0 { return @add(key, value) }
 
-  match rules.get(key) {
+  match @find_rule(key, rules, if_several: :single) {
     none => @add(key, value)
-    some(:single) => fail Duplicate { key }
+    some(:single) => fail Duplicate { key: @chosen_form(key) else key }
     some(:replaceable) => @set(key, value)
     some(:joinable(join)) => _ = @edit_nth(key, count - 1, (edit last) => join(edit last, value))
   }
+}
+
+// Returns the rule that covers a key. If a form was chosen, that takes a pass over the rules. The
+// rule is lent, since a join's arguments may be large, and so the caller supplies `if_several`.
+fn Fields.find_rule(self, key: K, rules: Rules<K, V>, if_several: Rule<V>) -> read Rule<V>? {
+  from rules, if_several
+
+  form = @chosen_form(key) else return rules.get(key)
+  var found: read Rule<V>? = none
+  for declared, rule in rules {
+    if @chosen_form(declared) != form { continue }
+    if found is not none { return if_several }
+    found = rule
+  }
+
+  found
 }

@@ -1,5 +1,5 @@
 // Collections whose keys match in more than one spelling.
-import ordered_fields { Field, Fields, header_form }
+import ordered_fields { Duplicate, Field, Fields, Rules, header_form, joined_by }
 
 type Headers = Fields<Text, Text>
 
@@ -103,4 +103,48 @@ fn last_digit(number: Int) -> Int { number % 10 }
 test "keys of any type can have a form" {
   fields = Fields<Int, Text>.matched_by(last_digit, [(12, "a"), (7, "b"), (22, "c")])
   expect fields.all(2) == ["a", "c"] and fields.keys() == [12, 7]
+}
+
+const rules = Rules<Text, Text>.of_pairs([("HOST", :single), ("Accept", joined_by(", "))])
+
+const clashing_rules = Rules<Text, Text>.of_pairs([
+  ("Accept", joined_by(", ")),
+  ("accept", :replaceable),
+  ("host", :replaceable),
+])
+
+test "put refuses a single key in any spelling, and names its standard form" {
+  var headers = request()
+  expect headers.put(each("hoST", "HOST", "host"), "c", rules) fails Duplicate { key: "host" }
+  expect headers == request()
+}
+
+test "put joins or replaces a value, and leaves the field's spelling" {
+  var headers = request()
+  headers.put("ACCEPT", "z", rules)
+  expect written(headers) == "Host=a Accept=x HOST=b accept=y, z X-Id=1"
+
+  headers = request()
+  headers.put("hOST", "c", clashing_rules)
+  expect written(headers) == "Host=c Accept=x accept=y X-Id=1"
+}
+
+test "put treats a key that two rules cover as single, even if they agree" {
+  agreeing = Rules<Text, Text>.of_pairs([("Accept", :replaceable), ("accept", :replaceable)])
+  both = each(clashing_rules, agreeing)
+  var headers = request()
+  expect headers.put("ACCEPT", "z", both) fails Duplicate { key: "accept" }
+  expect headers == request()
+
+  headers.remove("accept")
+  headers.put("ACCEPT", "z", both)
+  expect written(headers) == "Host=a HOST=b X-Id=1 ACCEPT=z"
+}
+
+test "put doesn't take the form of a form, for a key or for a rule" {
+  var fields = prefixed()
+  single = Rules<Text, Text>.of_pairs([("x-x-a", :single)])
+  expect fields.put("x-x-a", "4", single) fails Duplicate { key: "x-a" }
+  fields.put("x-a", "5", single)
+  expect fields.all("a") == ["2", "3", "5"]
 }
