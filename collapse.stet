@@ -2,8 +2,8 @@
 
 part of ordered_fields
 
-// A key that occurs more than once, and can't be given one value. If it isn't single, then it has
-// no rule, which may be the caller's oversight and not the sender's.
+// The standard form of a key that occurs more than once, and can't be given one value. If it isn't
+// single, then it has no rule, which may be the caller's oversight and not the sender's.
 pub data Repeat<K> { key: K, count: Size, is_single: Bool }
 
 // Every repeat that stopped a collapse, in the order of their keys' first occurrences.
@@ -21,9 +21,10 @@ pub Repeats<K: Shown> is Shown {
   }
 }
 
-// Returns a map with one value for each key, in the order of their first occurrences. A joinable
-// key's values are joined from first to last, and a replaceable key gets its last. If any other key
-// is repeated, this fails with all such keys. The values are copied, so V has to be copyable.
+// Returns a map from each key's standard form to one value, in the order of their first
+// occurrences. A joinable key's values are joined from first to last, and a replaceable key gets
+// its last. If any other key is repeated, this fails with all such keys. The values are copied, so
+// V has to be copyable.
 pub fn Fields.collapse<K, V: Owned + Copy>(self, rules: Rules<K, V>) -> Map<K, V> fails Repeats<K> {
   claim fails == any key: K { @offends(key, rules) }
   claim if succeeds {
@@ -77,6 +78,8 @@ pub fn Fields.collapse<K, V: Owned + Copy>(self, rules: Rules<K, V>) -> Map<K, V
   }
 
   var map = Map<K, V>(), repeats = List<Repeat<K>>()
+  chosen_rules = @rules_by_form(rules)
+  by_form = chosen_rules else rules
   keys = @keys()
   for at, key in keys {
     spec done = keys[..at]
@@ -102,10 +105,13 @@ pub fn Fields.collapse<K, V: Owned + Copy>(self, rules: Rules<K, V>) -> Map<K, V
       @offends(repeat.key, rules) and repeat.count == @values_of(repeat.key).size
     }
 
-    if @one_value(key, rules) is some(value) {
-      map[key] = value
+    chosen = @chosen_form(key)
+    form = chosen else key
+    if @one_value(key, form, by_form) is some(value) {
+      map[form] = value
     } else {
-      repeats.push(Repeat { key, count: @count(key), is_single: rules.get(key) is some(:single) })
+      is_single = by_form.get(form) is some(:single)
+      repeats.push(Repeat { key: form, count: @count(key), is_single })
     }
   }
 
@@ -114,19 +120,19 @@ pub fn Fields.collapse<K, V: Owned + Copy>(self, rules: Rules<K, V>) -> Map<K, V
 }
 
 // Returns the value that a key collapses to, or none if its rule doesn't give it one.
-fn Fields.one_value<K, V: Owned + Copy>(self, key: K, rules: Rules<K, V>) -> V? {
-  claim (result is none) == (@values_of(key).size == 0 or @offends(key, rules))
+fn Fields.one_value<K, V: Owned + Copy>(self, key: K, form: K, by_form: Rules<K, V>) -> V? {
+  claim (result is none) == (@values_of(key).size == 0 or @offends(key, by_form))
   claim result is none
-    or rules.get(key) is some(:joinable(_))
+    or by_form.get(form) is some(:joinable(_))
     or identical(result, @values_of(key).last())
-  claim if rules.get(key) is some(:joinable(join)) {
+  claim if by_form.get(form) is some(:joinable(join)) {
     identical(result, all_joined(@values_of(key), join))
   }
 
   count = @count(key)
   if count <= 1 { return try @first(key) }
 
-  match rules.get(key) {
+  match by_form.get(form) {
     none | some(:single) => none
     some(:replaceable) => try @last(key)
     some(:joinable(join)) => {

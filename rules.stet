@@ -108,3 +108,15 @@ fn Fields.find_rule(self, key: K, rules: Rules<K, V>, if_several: Rule<V>) -> re
 
   found
 }
+
+// Returns the rules under their keys' standard forms, so that a collapse passes over them only
+// once. If no form was chosen they're that already, and this returns none.
+fn Fields.rules_by_form(self, rules: Rules<K, V>) -> Rules<K, V>? {
+  var by_form = Rules<K, V>()
+  for declared, rule in rules {
+    form = try @chosen_form(declared)
+    by_form[form] = if by_form.has(form) { :single } else { rule }
+  }
+
+  by_form
+}

@@ -1,5 +1,5 @@
 // Collections whose keys match in more than one spelling.
-import ordered_fields { Duplicate, Field, Fields, Rules, header_form, joined_by }
+import ordered_fields { Duplicate, Field, Fields, Repeat, Repeats, Rules, header_form, joined_by }
 
 type Headers = Fields<Text, Text>
 
@@ -79,6 +79,7 @@ test "header names only ignore the case of A to Z" {
   var headers = Headers.matched_by(header_form)
   for name in near_misses { headers.add(name, "") }
   expect headers.keys() == near_misses
+  expect headers.collapse(Rules<Text, Text>()).keys() == near_misses[..6] + ["host", "host "]
   expect header_form("@AZ[`az\{") == "@az[`az\{"
 }
 
@@ -147,4 +148,30 @@ test "put doesn't take the form of a form, for a key or for a rule" {
   expect fields.put("x-x-a", "4", single) fails Duplicate { key: "x-a" }
   fields.put("x-a", "5", single)
   expect fields.all("a") == ["2", "3", "5"]
+}
+
+test "collapsing counts every spelling, and names keys by their standard forms" {
+  var headers = request()
+  expect headers.collapse(rules) fails Repeats {
+    repeats: [Repeat { key: "host", count: 2, is_single: true }],
+  }
+
+  headers.put("ACCEPT", "z", rules)
+  headers.set("host", "c")
+  expect headers.collapse(rules).into_list()
+    == [("host", "c"), ("accept", "x, y, z"), ("x-id", "1")]
+}
+
+test "rules only clash in a collection where their keys match" {
+  expect request().collapse(clashing_rules) fails Repeats {
+    repeats: [Repeat { key: "accept", count: 2, is_single: true }],
+  }
+
+  exact = Headers.of([("Accept", "x"), ("Accept", "y")])
+  expect exact.collapse(clashing_rules).into_list() == [("Accept", "x, y")]
+}
+
+test "collapsing doesn't take the form of a form" {
+  joined = Rules<Text, Text>.of_pairs([("a", joined_by("+"))])
+  expect prefixed().collapse(joined).into_list() == [("x-a", "1"), ("a", "2+3")]
 }
