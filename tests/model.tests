@@ -4,7 +4,11 @@ import ordered_fields { Duplicate, Field, Fields, Repeat, Repeats, Rules, joined
 // With so few keys and occurrence numbers, generated steps often name the same field.
 type Name = red | green | blue
 type Nth = Int where -1 <= it <= 3
-type Model = List<Field<Name, Text>>
+
+// Each name's standard form. A generated one may merge any names, and a form may have another form.
+type Forms = [Name; 3]
+
+type Model { forms: Forms, fields: List<Field<Name, Text>> = [] }
 
 type Policy = undeclared | single | replaceable | joinable
 type Policies = [Policy; 3]
@@ -33,14 +37,22 @@ fn rules_for(policies: Policies) -> Rules<Name, Text> {
   rules
 }
 
+fn form_in(key: Name, forms: Forms) -> Name { forms[Int(key)] }
+
+fn Model.matches(self, a: Name, b: Name) -> Bool { form_in(a, @forms) == form_in(b, @forms) }
+
+fn fields_of(model: Model, key: Name) -> List<Field<Name, Text>> {
+  model.fields.filter(field => model.matches(field.key, key))
+}
+
 fn values_of(model: Model, key: Name) -> List<Text> {
-  model.filter(field => field.key == key).map(field => field.value)
+  fields_of(model, key).map(field => field.value)
 }
 
 fn position_of(model: Model, key: Name, n: Int) -> Int? {
   var seen = 0
-  for at, field in model {
-    if field.key != key { continue }
+  for at, field in model.fields {
+    if not model.matches(field.key, key) { continue }
     if seen == n { return at }
     seen += 1
   }
@@ -50,24 +62,39 @@ fn position_of(model: Model, key: Name, n: Int) -> Int? {
 
 fn keys_of(model: Model) -> List<Name> {
   var keys = List<Name>()
-  for field in model { keys.push_unique(field.key) }
+  for field in model.fields {
+    if not keys.any(key => model.matches(key, field.key)) { keys.push(field.key) }
+  }
+
   keys
 }
 
+// Returns a key's policy, and the separator that joins it.
+fn policy_of(model: Model, key: Name, policies: Policies) -> (Policy, Text) {
+  covering =
+    Name.all.filter(name => policies[Int(name)] != :undeclared and model.matches(name, key))
+  match covering {
+    [] => (:undeclared, "")
+    [name] => (policies[Int(name)], "<{name}>")
+    else => (:single, "")
+  }
+}
+
 fn set_in(edit model: Model, key: Name, value: Str) {
-  at = position_of(model, key, 0) else return model.push(Field { key, value })
-  model[at].value = value
-  while position_of(model, key, 1) is some(later) { model.remove(later) }
+  at = position_of(model, key, 0) else return model.fields.push(Field { key, value })
+  model.fields[at].value = value
+  while position_of(model, key, 1) is some(later) { model.fields.remove(later) }
 }
 
 // Returns false if the field is refused.
-fn put_in(edit model: Model, key: Name, value: Str, policy: Policy) -> Bool {
-  last = model.find_last_where(field => field.key == key)
+fn put_in(edit model: Model, key: Name, value: Str, policies: Policies) -> Bool {
+  (policy, separator) = policy_of(model, key, policies)
+  last = model.fields.find_last_where(field => model.matches(field.key, key))
   match (policy, last) {
-    (:undeclared, _) | (_, none) => model.push(Field { key, value })
+    (:undeclared, _) | (_, none) => model.fields.push(Field { key, value })
     (:single, some(_)) => return false
     (:replaceable, some(_)) => set_in(edit model, key, value)
-    (:joinable, some(at)) => model[at].value.add("<{key}>{value}")
+    (:joinable, some(at)) => model.fields[at].value.add("{separator}{value}")
   }
 
   true
@@ -84,12 +111,13 @@ fn take_step(
   match step {
     :add(key) => {
       fields.add(key, value)
-      model.push(Field { key, value })
+      model.fields.push(Field { key, value })
     }
-    :put(key) => if put_in(edit model, key, value, policies[Int(key)]) {
+    :put(key) => if put_in(edit model, key, value, policies) {
       fields.put(key, value, rules_for(policies))
     } else {
-      expect fields.put(key, value, rules_for(policies)) fails Duplicate { key }
+      form = form_in(key, model.forms)
+      expect fields.put(key, value, rules_for(policies)) fails Duplicate { key: form }
     }
     :set(key) => {
       fields.set(key, value)
@@ -97,36 +125,37 @@ fn take_step(
     }
     :replace_nth(key, n) => {
       expect fields.replace_nth(key, n, value) == values_of(model, key).get(n)
-      if position_of(model, key, n) is some(at) { model[at].value = value }
+      if position_of(model, key, n) is some(at) { model.fields[at].value = value }
     }
     :edit_nth(key, n) => {
       found = position_of(model, key, n)
       expect fields.edit_nth(key, n, (edit text) => text.add(value)) == (found is not none)
-      if found is some(at) { model[at].value.add(value) }
+      if found is some(at) { model.fields[at].value.add(value) }
     }
     :remove_nth(key, n) => {
       expect fields.remove_nth(key, n) == values_of(model, key).get(n)
-      if position_of(model, key, n) is some(at) { model.remove(at) }
+      if position_of(model, key, n) is some(at) { model.fields.remove(at) }
     }
     :remove(key) => {
       expect fields.remove(key) == values_of(model, key)
-      model.retain(field => field.key != key)
+      model.fields = model.fields.filter(field => not model.matches(field.key, key))
     }
     :drop_ending(digit) => {
       fields.retain(field => not field.value.ends_with("{digit}"))
-      model.retain(field => not field.value.ends_with("{digit}"))
+      model.fields.retain(field => not field.value.ends_with("{digit}"))
     }
   }
 }
 
 fn expect_same_reads(fields: Fields<Name, Text>, model: Model) {
-  expect fields.list() == model and fields.iter().map(field => copy field) == model
-  expect fields.size == model.size and fields.is_empty() == model.is_empty()
+  expect fields.list() == model.fields and fields.iter().map(field => copy field) == model.fields
+  expect fields.size == model.fields.size and fields.is_empty() == model.fields.is_empty()
   expect fields.keys() == keys_of(model)
-  expect fields == Fields.of(model.map(field => (field.key, copy field.value)))
+  expect fields == Fields.of(model.fields.map(field => (field.key, copy field.value)))
   for key in Name.all {
     values = values_of(model, key)
     expect fields.all(key).map(value => copy value) == values
+    expect fields.occurrences(key).map(field => copy field) == fields_of(model, key)
     expect fields.count(key) == values.size and fields.has(key) == not values.is_empty()
     expect fields.first(key) == values.first() and fields.last(key) == values.last()
     for n in -1..=values.size { expect fields.nth(key, n) == values.get(n) }
@@ -137,13 +166,14 @@ fn expect_same_collapse(fields: Fields<Name, Text>, model: Model, policies: Poli
   var entries = List<(Name, Text)>(), repeats = List<Repeat<Name>>()
   for key in keys_of(model) {
     values = values_of(model, key)
-    policy = policies[Int(key)]
+    form = form_in(key, model.forms)
+    (policy, separator) = policy_of(model, key, policies)
     if values.size == 1 or policy == :replaceable {
-      entries.push((key, values[values.size - 1]))
+      entries.push((form, values[values.size - 1]))
     } else if policy == :joinable {
-      entries.push((key, values.join("<{key}>")))
+      entries.push((form, values.join(separator)))
     } else {
-      repeats.push(Repeat { key, count: values.size, is_single: policy == :single })
+      repeats.push(Repeat { key: form, count: values.size, is_single: policy == :single })
     }
   }
 
@@ -154,14 +184,33 @@ fn expect_same_collapse(fields: Fields<Name, Text>, model: Model, policies: Poli
   }
 }
 
-test "it behaves like a plain list" (policies: Policies, start: List<Name>, steps: List<Step>) {
-  var fields = Fields<Name, Text>.new(), model = Model()
+fn expect_same_run(
+  take fields: Fields<Name, Text>,
+  forms: Forms,
+  policies: Policies,
+  start: [Name],
+  steps: [Step],
+) {
+  var model = Model { forms }
   for number, step in start.map(key => Step.add(key)) + steps {
     // Each step has a value of its own, so that no two occurrences can be mistaken for each other.
     take_step(edit fields, edit model, step, "{number}", policies)
     expect_same_reads(fields, model)
     expect_same_collapse(fields, model, policies)
   }
+}
+
+test "it behaves like a plain list" (policies: Policies, start: List<Name>, steps: List<Step>) {
+  expect_same_run(Fields.new(), [:red, :green, :blue], policies, start, steps)
+}
+
+test "it behaves like a plain list with any form" (
+  forms: Forms,
+  policies: Policies,
+  start: List<Name>,
+  steps: List<Step>,
+) {
+  expect_same_run(Fields.matched_by(form_in(_, forms)), forms, policies, start, steps)
 }
 
 // Three slots are few enough to try every pair of collections, with their gaps anywhere.
