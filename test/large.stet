@@ -1,6 +1,6 @@
 // Runs a million fields through each call, checks the answers and prints the times. A call that
 // searched or moved all of the fields would take hours here.
-import ordered_fields { Fields, Rules, joined_by }
+import ordered_fields { Fields, Rules, header_form, joined_by }
 
 type Form = Fields<Text, Text>
 
@@ -115,6 +115,75 @@ fn run_calls(key_count: Size) {
   timed("  remove each key", () => keys.all(key => form.remove(key).size == repeats))
 }
 
+const name = "abcdefghijklmnopqrst"
+
+// Each bit of n says whether one of the name's letters is a capital.
+fn spelling(n: Int) -> Text {
+  var text = ""
+  for at in 0..name.size {
+    text.push_char(Char(if ((n >> at) & 1) == 1 { name[at].upper_ascii() } else { name[at] }))
+  }
+
+  text
+}
+
+fn run_spellings() {
+  Console.print("{total} spellings of one key")
+  spellings = List.filled_by(total, n => spelling(n))
+  rules = Rules<Text, Int>.of_pairs([(name, :replaceable)])
+  var headers = Fields<Text, Int>.matched_by(header_form)
+
+  timed("  add", () => {
+    for n, key in spellings { headers.add(key, n) }
+    headers.count(name) == total
+  })
+
+  timed("  list the keys", () => headers.keys() == [name])
+
+  timed("  read each occurrence", () => {
+    for n in 0..total {
+      if headers.nth(spellings[total - 1 - n], n) != n { return false }
+    }
+
+    true
+  })
+
+  timed("  read the spellings", () => {
+    fields = headers.occurrences(name)
+    fields.size == total and fields.all(field => field.key == spellings[field.value])
+  })
+
+  timed("  collapse", () => {
+    map = headers.collapse(rules) catch _ { return false }
+    map.size == 1 and map[name] == total - 1
+  })
+
+  timed("  remove each occurrence, oldest first", () => {
+    for n in 0..total {
+      if headers.remove_nth(name, 0) != n { return false }
+    }
+
+    headers.is_empty()
+  })
+}
+
+fn run_many_rules(key_count: Size) {
+  Console.print("{key_count} keys, each with a rule in capitals")
+  keys = List.filled_by(key_count, n => "key-{n}")
+  rules = Rules<Text, Text>.of(keys, key => (key.upper_ascii(), :replaceable))
+  var headers = Form.matched_by(header_form)
+  for value in ["earlier", "later"] {
+    for key in keys { headers.add(key, value) }
+  }
+
+  timed("  collapse", () => {
+    map = headers.collapse(rules) catch _ { return false }
+    map.keys() == keys and map.all((_, value) => value == "later")
+  })
+}
+
 fn main() {
   for key_count in [1, 1000, total] { run_calls(key_count) }
+  run_spellings()
+  run_many_rules(100_000)
 }
