@@ -28,23 +28,24 @@ pub Repeats<K: Shown> is Shown {
 pub fn Fields.collapse<K, V: Owned + Copy>(self, rules: Rules<K, V>) -> Map<K, V> fails Repeats<K> {
   claim fails == any key: K { @offends(key, rules) }
   claim if succeeds {
-    every key: K { result.has(key) == (@values_of(key).size > 0) }
+    every key: K { result.has(@form_of(key)) == (@values_of(key).size > 0) }
   }
 
-  claim if succeeds { identical(result.keys(), @key_order()) }
+  claim if succeeds { identical(result.keys(), @forms_of(@key_order())) }
 
   // A key that isn't joinable gets one of its own values, untouched.
   claim if succeeds {
     every key: K {
-      rules.get(key) is some(:joinable(_)) or identical(result.get(key), @values_of(key).last())
+      @rule_for(key, rules) is some(:joinable(_))
+        or identical(result.get(@form_of(key)), @values_of(key).last())
     }
   }
 
   // A joinable key gets all of its values, joined from first to last by its own rule.
   claim if succeeds {
     every key: K {
-      if rules.get(key) is some(:joinable(join)) {
-        identical(result.get(key), all_joined(@values_of(key), join))
+      if @rule_for(key, rules) is some(:joinable(join)) {
+        identical(result.get(@form_of(key)), all_joined(@values_of(key), join))
       }
     }
   }
@@ -52,19 +53,24 @@ pub fn Fields.collapse<K, V: Owned + Copy>(self, rules: Rules<K, V>) -> Map<K, V
   // No value is lost or changed if its key occurs once, whatever its rule.
   claim if succeeds {
     every key: K {
-      if @values_of(key).size == 1 { identical(result.get(key), @values_of(key).first()) }
+      if @values_of(key).size == 1 {
+        identical(result.get(@form_of(key)), @values_of(key).first())
+      }
     }
   }
 
   claim if fails Repeats { repeats } {
-    (every key: K {
-      @offends(key, rules) == repeats.any(repeat => repeat.key == key)
-    }) and every repeat in repeats { repeat.count == @values_of(repeat.key).size }
+    every key: K {
+      @offends(key, rules) == repeats.any(repeat => repeat.key == @form_of(key))
+    }
   }
 
   // The offending keys are listed in order, and none of them twice.
   claim if fails Repeats { repeats } {
-    identical(repeats.map(repeat => repeat.key), @key_order().filter(key => @offends(key, rules)))
+    identical(
+      repeats.map(repeat => repeat.key),
+      @forms_of(@key_order().filter(key => @offends(key, rules))),
+    )
   }
 
   claim if fails Repeats { repeats } {
@@ -74,7 +80,14 @@ pub fn Fields.collapse<K, V: Owned + Copy>(self, rules: Rules<K, V>) -> Map<K, V
   }
 
   claim if fails Repeats { repeats } {
-    every repeat in repeats { repeat.is_single == (rules.get(repeat.key) is some(:single)) }
+    every repeat in repeats {
+      every key: K {
+        if repeat.key == @form_of(key) {
+          repeat.count == @values_of(key).size
+            and repeat.is_single == (@rule_for(key, rules) is some(:single))
+        }
+      }
+    }
   }
 
   var map = Map<K, V>(), repeats = List<Repeat<K>>()
@@ -84,25 +97,32 @@ pub fn Fields.collapse<K, V: Owned + Copy>(self, rules: Rules<K, V>) -> Map<K, V
   for at, key in keys {
     spec done = keys[..at]
 
-    invariant identical(map.keys(), done.filter(other => not @offends(other, rules)))
+    invariant identical(map.keys(), @forms_of(done.filter(other => not @offends(other, rules))))
     invariant identical(
       repeats.map(repeat => repeat.key),
-      done.filter(other => @offends(other, rules)),
+      @forms_of(done.filter(other => @offends(other, rules))),
     )
     invariant every other: K {
-      map.has(other) == (done.has(other) and not @offends(other, rules))
+      map.has(@form_of(other))
+        == (@forms_of(done).has(@form_of(other)) and not @offends(other, rules))
     }
 
     invariant every other, value in map {
-      if rules.get(other) is some(:joinable(join)) {
-        identical(some(value), all_joined(@values_of(other), join))
+      if by_form.get(other) is some(:joinable(join)) {
+        identical(some(value), all_joined(values_in(@sequence(), @matching, other), join))
       } else {
-        identical(some(value), @values_of(other).last())
+        identical(some(value), values_in(@sequence(), @matching, other).last())
       }
     }
 
+    invariant every other: K {
+      repeats.any(repeat => repeat.key == @form_of(other))
+        == (@forms_of(done).has(@form_of(other)) and @offends(other, rules))
+    }
+
     invariant every repeat in repeats {
-      @offends(repeat.key, rules) and repeat.count == @values_of(repeat.key).size
+      repeat.count == values_in(@sequence(), @matching, repeat.key).size
+        and repeat.is_single == (by_form.get(repeat.key) is some(:single))
     }
 
     chosen = @chosen_form(key)
@@ -121,7 +141,9 @@ pub fn Fields.collapse<K, V: Owned + Copy>(self, rules: Rules<K, V>) -> Map<K, V
 
 // Returns the value that a key collapses to, or none if its rule doesn't give it one.
 fn Fields.one_value<K, V: Owned + Copy>(self, key: K, form: K, by_form: Rules<K, V>) -> V? {
-  claim (result is none) == (@values_of(key).size == 0 or @offends(key, by_form))
+  claim (result is none)
+    == (@values_of(key).size == 0
+      or (@values_of(key).size > 1 and by_form.get(form) is none | some(:single)))
   claim result is none
     or by_form.get(form) is some(:joinable(_))
     or identical(result, @values_of(key).last())

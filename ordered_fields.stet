@@ -22,11 +22,14 @@ pub type Fields<K: Key + Copy + Owned, V: Owned> {
   pub readonly size: Size,
 }
   claim @size == @slots.count(slot => slot is not none)
-  claim every key: K { indexed_slots(@index, key) == slots_of(@slots, key) }
+  claim every form: K {
+    indexed_slots(@index, form) == slots_of(@slots, @matching, form)
+  }
   claim every _, positions in @index { positions.size > 0 }
   claim every pub method {
     if (old self).has_few_gaps() { @has_few_gaps() }
   }
+  claim every pub method { @matches_like(old self) }
 
 // Two collections are equal if they have the same fields in the same order, wherever their gaps
 // are. Spelling counts, and the way that they match keys doesn't.
@@ -54,14 +57,16 @@ pub Fields<K, V: Equal> is Equal {
 
 pub fn Fields.new() -> Fields<K, V> {
   claim result.sequence().size == 0
+  claim result.is_exact()
   claim result.has_few_gaps()
 
-  Fields { slots: [], matching: exactly, index: Map(), size: 0 }
+  Fields { slots: [], matching: Matching.exact(), index: Map(), size: 0 }
 }
 
 pub fn Fields.of(take pairs: List<(K, V)>) -> Fields<K, V> {
   claim never panics
   claim identical(result.sequence(), (old pairs).map(((key, value)) => Field { key, value }))
+  claim result.is_exact()
   claim result.has_few_gaps()
 
   var fields = Fields<K, V>.new()
@@ -74,9 +79,11 @@ pub fn Fields.of(take pairs: List<(K, V)>) -> Fields<K, V> {
 pub fn Fields.matched_by(take form: fn(K) -> K, take pairs: List<(K, V)> = []) -> Fields<K, V> {
   claim never panics
   claim identical(result.sequence(), (old pairs).map(((key, value)) => Field { key, value }))
+  claim every key: K { result.form_of(key) == (old form)(key) }
   claim result.has_few_gaps()
 
-  var fields = Fields<K, V> { slots: [], matching: by_form(_, form), index: Map(), size: 0 }
+  matching = Matching<K> { choose: by_form(_, form) }
+  var fields = Fields<K, V> { slots: [], matching, index: Map(), size: 0 }
   for (key, value) in take pairs { fields.add(key, value) }
   fields
 }
@@ -97,20 +104,25 @@ pub fn Fields.add(edit self, take key: K, take value: V) {
 pub fn Fields.set(edit self, take key: K, take value: V) {
   claim never panics
   spec fields = (old self).sequence()
-  spec field = Field { key: old key, value: old value }
-  claim if places_in(fields, old key).first() is some(at) {
-    identical(@sequence(), fields[..at] + [field] + others_in(fields[at + 1..], old key))
+  claim if places_in(fields, @matching, @form_of(old key)).first() is some(at) {
+    identical(
+      @sequence(),
+      fields[..at]
+        + [Field { key: fields[at].key, value: old value }]
+        + others_in(fields[at + 1..], @matching, @form_of(old key)),
+    )
   } else {
-    identical(@sequence(), fields + [field])
+    identical(@sequence(), fields + [Field { key: old key, value: old value }])
   }
 
   claim identical(@values_of(old key), [old value])
   claim @differs_only_at(old key, old self)
 
+  spec form = @form_of(key)
   spec before = @slots
-  spec found = slots_of(before, key)
-  proof places_are_slots(before, key)
-  proof values_are_in_slots(before, key)
+  spec found = slots_of(before, @matching, form)
+  proof places_are_slots(before, @matching, form)
+  proof values_are_in_slots(before, @matching, form)
   edit positions = @index.get(@chosen_form(key) else key) else return @add(key, value)
   while positions.size > 1 {
     invariant 1 <= positions.size <= found.size and positions.items() == found[..positions.size]
@@ -119,7 +131,11 @@ pub fn Fields.set(edit self, take key: K, take value: V) {
     invariant every at in 0..before.size {
       identical(
         @slots[at],
-        if holds(before[at], key) and at > found[positions.size - 1] { none } else { before[at] },
+        if holds(before[at], @matching, form) and at > found[positions.size - 1] {
+          none
+        } else {
+          before[at]
+        },
       )
     }
 
@@ -129,11 +145,11 @@ pub fn Fields.set(edit self, take key: K, take value: V) {
 
   edit kept = @slots[positions[0]] else panic(stale_index)
   kept.value = value
-  proof others_stay(before, @slots, old key)
-  proof only_slot(@slots, old key, found[0])
-  proof other_keys_stay(before, @slots, old key)
-  proof key_set(before, @slots, field, found[0])
-  proof values_are_in_slots(@slots, old key)
+  proof others_stay(before, @slots, @matching, form)
+  proof only_slot(@slots, @matching, form, found[0])
+  proof other_keys_stay(before, @slots, @matching, form)
+  proof if @slots[found[0]] is some(field) { key_set(before, @slots, @matching, field, found[0]) }
+  proof values_are_in_slots(@slots, @matching, form)
   prove identical(@values_of(old key), [old value])
   @compact_if_sparse()
 }
@@ -144,22 +160,22 @@ pub fn Fields.replace_nth(edit self, key: K, n: Int, take value: V) -> V? {
   claim never panics
   spec fields = (old self).sequence()
   claim identical(result, (old self).values_of(key).get(n))
-  claim if places_in(fields, key).get(n) is some(at) {
-    identical(@sequence(), fields.with_item_at(at, Field { key, value: old value }))
+  claim if places_in(fields, @matching, @form_of(key)).get(n) is some(at) {
+    identical(@sequence(), fields.with_item_at(at, Field { key: fields[at].key, value: old value }))
   } else {
     identical(@sequence(), fields)
   }
 
   claim @differs_only_at(key, old self)
 
-  proof values_are_in_slots(@slots, key)
-  proof places_are_slots(@slots, key)
+  proof values_are_in_slots(@slots, @matching, @form_of(key))
+  proof places_are_slots(@slots, @matching, @form_of(key))
   at = try @position(key, n)
   edit field = @slots[at] else panic(stale_index)
   replaced = replace(edit field.value, value)
-  proof all_keys_stay(old @slots, @slots)
-  proof others_stay(old @slots, @slots, key)
-  proof field_replaced(old @slots, at, Field { key, value: old value })
+  proof all_keys_stay(old @slots, @slots, @matching)
+  proof others_stay(old @slots, @slots, @matching, @form_of(key))
+  proof if @slots[at] is some(edited) { field_replaced(old @slots, at, edited) }
   replaced
 }
 
@@ -176,9 +192,9 @@ pub fn Fields.edit_nth(edit self, key: K, n: Int, change: fn(edit V)) -> Bool {
     other == n or identical(@values_of(key)[other], values[other])
   }
 
-  claim if places_in(fields, key).get(n) is some(at) {
+  claim if places_in(fields, @matching, @form_of(key)).get(n) is some(at) {
     @sequence().get(at) is some(edited)
-      and edited.key == key
+      and identical(edited.key, fields[at].key)
       and identical(@sequence(), fields.with_item_at(at, edited))
   } else {
     identical(@sequence(), fields)
@@ -186,15 +202,15 @@ pub fn Fields.edit_nth(edit self, key: K, n: Int, change: fn(edit V)) -> Bool {
 
   claim @differs_only_at(key, old self)
 
-  proof values_are_in_slots(@slots, key)
-  proof places_are_slots(@slots, key)
+  proof values_are_in_slots(@slots, @matching, @form_of(key))
+  proof places_are_slots(@slots, @matching, @form_of(key))
   at = @position(key, n) else return false
   edit field = @slots[at] else panic(stale_index)
   change(edit field.value)
-  proof all_keys_stay(old @slots, @slots)
-  proof others_stay(old @slots, @slots, key)
+  proof all_keys_stay(old @slots, @slots, @matching)
+  proof others_stay(old @slots, @slots, @matching, @form_of(key))
   proof if @slots[at] is some(edited) { field_replaced(old @slots, at, edited) }
-  proof values_are_in_slots(@slots, key)
+  proof values_are_in_slots(@slots, @matching, @form_of(key))
   true
 }
 
@@ -206,22 +222,26 @@ pub fn Fields.remove_nth(edit self, key: K, n: Int) -> V? {
   claim identical(result, (old self).values_of(key).get(n))
   claim identical(
     @sequence(),
-    if places_in(fields, key).get(n) is some(at) { fields.without(at) } else { fields },
+    if places_in(fields, @matching, @form_of(key)).get(n) is some(at) {
+      fields.without(at)
+    } else {
+      fields
+    },
   )
   claim @differs_only_at(key, old self)
 
-  proof values_are_in_slots(@slots, key)
-  proof places_are_slots(@slots, key)
+  proof values_are_in_slots(@slots, @matching, @form_of(key))
+  proof places_are_slots(@slots, @matching, @form_of(key))
   form = @chosen_form(key)
   edit positions = try @index.get(form else key)
   if not 0 <= n < positions.size { return none }
   field = @slots[positions.remove(n)].take() else panic(stale_index)
   if positions.is_empty() { @index.swap_remove(form else key) }
   @size -= 1
-  proof slot_emptied(old @slots, key, n)
-  proof field_removed(old @slots, slots_of(old @slots, key)[n])
-  proof other_keys_stay(old @slots, @slots, key)
-  proof others_stay(old @slots, @slots, key)
+  proof slot_emptied(old @slots, @matching, @form_of(key), n)
+  proof field_removed(old @slots, slots_of(old @slots, @matching, @form_of(key))[n])
+  proof other_keys_stay(old @slots, @slots, @matching, @form_of(key))
+  proof others_stay(old @slots, @slots, @matching, @form_of(key))
   @compact_if_sparse()
   field.value
 }
@@ -230,22 +250,26 @@ pub fn Fields.remove_nth(edit self, key: K, n: Int) -> V? {
 pub fn Fields.remove(edit self, key: K) -> ignorable List<V> {
   claim never panics
   claim identical(result, (old self).values_of(key))
-  claim identical(@sequence(), others_in((old self).sequence(), key))
+  claim identical(@sequence(), others_in((old self).sequence(), @matching, @form_of(key)))
   claim @differs_only_at(key, old self)
 
-  proof values_are_in_slots(@slots, key)
-  proof if slots_of(@slots, key).size == 0 { key_removed(@slots, @slots, key) }
+  spec form = @form_of(key)
+  proof values_are_in_slots(@slots, @matching, form)
+  proof if slots_of(@slots, @matching, form).size == 0 {
+    key_removed(@slots, @slots, @matching, form)
+  }
+
   var values = List<V>()
   positions = @index.swap_remove(@chosen_form(key) else key) else return values
   spec before = @slots
   for n, at in positions {
-    invariant identical(values, values_in(live(before), key)[..n])
+    invariant identical(values, values_in(live(before), @matching, form)[..n])
     invariant @size == @slots.count(slot => slot is not none)
     invariant @slots.size == before.size
     invariant every slot in 0..before.size {
       identical(
         @slots[slot],
-        if holds(before[slot], key) and (n == positions.size or slot < positions[n]) {
+        if holds(before[slot], @matching, form) and (n == positions.size or slot < positions[n]) {
           none
         } else {
           before[slot]
@@ -258,10 +282,10 @@ pub fn Fields.remove(edit self, key: K) -> ignorable List<V> {
     @size -= 1
   }
 
-  prove slots_of(@slots, key).size == 0
-  proof other_keys_stay(before, @slots, key)
-  proof others_stay(before, @slots, key)
-  proof key_removed(before, @slots, key)
+  prove slots_of(@slots, @matching, form).size == 0
+  proof other_keys_stay(before, @slots, @matching, form)
+  proof others_stay(before, @slots, @matching, form)
+  proof key_removed(before, @slots, @matching, form)
   @compact_if_sparse()
   values
 }
@@ -291,10 +315,10 @@ fn Fields.compact_if_sparse(edit self) {
 
   new_slots = places_of(@slots)
   renumber(edit @index, new_slots)
-  prove every key: K {
-    indexed_slots(@index, key) == slots_of(without_gaps(@slots), key)
+  prove every form: K {
+    indexed_slots(@index, form) == slots_of(without_gaps(@slots), @matching, form)
   } by {
-    key_renumbered(@slots, key)
+    key_renumbered(@slots, @matching, form)
   }
 
   @slots.retain(slot => slot is not none)
@@ -350,7 +374,7 @@ pub fn Fields.has(self, key: K) -> Bool {
   claim never panics
   claim result == (@values_of(key).size > 0)
 
-  proof values_are_in_slots(@slots, key)
+  proof values_are_in_slots(@slots, @matching, @form_of(key))
   @positions(key) is not none
 }
 
@@ -359,7 +383,7 @@ pub fn Fields.count(self, key: K) -> Size {
   claim never panics
   claim result == @values_of(key).size
 
-  proof values_are_in_slots(@slots, key)
+  proof values_are_in_slots(@slots, @matching, @form_of(key))
   @positions(key)?.size else 0
 }
 
@@ -376,7 +400,7 @@ pub fn Fields.last(self, key: K) -> read V? {
   claim never panics
   claim identical(result, @values_of(key).last())
 
-  proof values_are_in_slots(@slots, key)
+  proof values_are_in_slots(@slots, @matching, @form_of(key))
   positions = try @positions(key)
   @field_at(try positions.last()).value
 }
@@ -387,7 +411,7 @@ pub fn Fields.nth(self, key: K, n: Int) -> read V? {
   claim never panics
   claim identical(result, @values_of(key).get(n))
 
-  proof values_are_in_slots(@slots, key)
+  proof values_are_in_slots(@slots, @matching, @form_of(key))
   @field_at(try @position(key, n)).value
 }
 
@@ -398,7 +422,7 @@ pub fn Fields.all(self, key: K) -> List<read V> {
   claim result.size == @values_of(key).size
   claim every n in 0..result.size { identical(result[n], @values_of(key)[n]) }
 
-  proof values_are_in_slots(@slots, key)
+  proof values_are_in_slots(@slots, @matching, @form_of(key))
   var values = List<read V>()
   positions = @positions(key) else return values
   for at in positions { values.push(@field_at(at).value) }
@@ -408,7 +432,11 @@ pub fn Fields.all(self, key: K) -> List<read V> {
 // Returns all of a key's fields, in order, each with the spelling that it was added with.
 pub fn Fields.occurrences(self, key: K) -> List<read Field<K, V>> {
   from self
+  claim never panics
+  claim result.size == @fields_of(key).size
+  claim every n in 0..result.size { identical(result[n], @fields_of(key)[n]) }
 
+  proof fields_are_in_slots(@slots, @matching, @form_of(key))
   var fields = List<read Field<K, V>>()
   positions = @positions(key) else return fields
   for at in positions { fields.push(@field_at(at)) }
@@ -419,27 +447,46 @@ pub fn Fields.occurrences(self, key: K) -> List<read Field<K, V>> {
 pub fn Fields.keys(self) -> List<K> {
   claim never panics
   claim identical(result, @key_order())
-  claim every key: K { result.has(key) == (@values_of(key).size > 0) }
+  claim every key: K { result.has(key) == (@fields_of(key).first()?.key == key) }
+  claim every key: K {
+    @forms_of(result).has(@form_of(key)) == (@values_of(key).size > 0)
+  }
+
   claim every j in 0..result.size {
-    every i in 0..j { result[i] != result[j] }
+    every i in 0..j { not @matches(result[i], result[j]) }
   }
 
   var keys = List<K>()
   for at, slot in @slots {
-    invariant identical(keys, keys_in(live(@slots[..at])))
+    invariant identical(keys, keys_in(live(@slots[..at]), @matching))
+    invariant every form: K {
+      @forms_of(keys).has(form)
+        == (slots_of(@slots, @matching, form).size > 0
+          and slots_of(@slots, @matching, form)[0] < at)
+    }
+
     invariant every key: K {
-      keys.has(key) == (slots_of(@slots, key).size > 0 and slots_of(@slots, key)[0] < at)
+      keys.has(key)
+        == (slots_of(@slots, @matching, @form_of(key)).first() is some(first)
+          and first < at
+          and @slots[first]?.key == key)
     }
 
     invariant every j in 0..keys.size {
-      every i in 0..j { keys[i] != keys[j] }
+      every i in 0..j { not @matches(keys[i], keys[j]) }
     }
 
     if slot is some(field) and @position(field.key, 0) == at { keys.push(field.key) }
   }
 
-  prove every key: K { slots_of(@slots, key).size == @values_of(key).size } by {
-    values_are_in_slots(@slots, key)
+  prove every key: K {
+    slots_of(@slots, @matching, @form_of(key)).size == @values_of(key).size
+  } by {
+    values_are_in_slots(@slots, @matching, @form_of(key))
+  }
+
+  prove every key: K { keys.has(key) == (@fields_of(key).first()?.key == key) } by {
+    fields_are_in_slots(@slots, @matching, @form_of(key))
   }
 
   keys
@@ -493,6 +540,10 @@ fn Fields.positions(self, key: K) -> read Deque<Size>? {
 }
 
 // Returns the slot of a key's nth occurrence.
-fn Fields.position(self, key: K, n: Int) -> Size? { try (try @positions(key)).get(n) }
+fn Fields.position(self, key: K, n: Int) -> Size? {
+  claim result == slots_of(@slots, @matching, @form_of(key)).get(n)
+
+  try (try @positions(key)).get(n)
+}
 
 fn Fields.field_at(self, at: Size) -> read Field<K, V> { @slots[at] else panic(stale_index) }

@@ -1,12 +1,31 @@
 // This file is only here for its proofs, which use the package as a caller would.
 //
-// The calls that run a caller's code panic if that code does. So they claim `never panics` here,
-// where the code is known, and the other calls claim it themselves.
+// The calls that run a caller's closure or join panic if that does. So they claim `never panics`
+// here, where the code is known. The other calls claim it themselves, for forms that don't panic.
 import ./ordered_fields {
-  Field, Fields, Rule, Rules, all_joined, fits_in_text, joined_by, joined_by_keeps_every_text,
+  Field, Fields, Rule, Rules, all_joined, fits_in_text, header_form, joined_by,
+  joined_by_keeps_every_text,
 }
 
 pub type Headers = Fields<Text, Text>
+
+// A stored function is proved for the ones that the package stores. So these make collections with
+// no form, with the ready-made one, and with one that could give any answer.
+pub fn exact_headers() -> Headers { Headers.new() }
+
+pub fn exact_numbers(take pairs: List<(Int, Int)>) -> Fields<Int, Int> { Fields.of(pairs) }
+
+pub fn headers() -> Headers {
+  claim every name: Text { result.form_of(name) == name.lower_ascii() }
+
+  Headers.matched_by(header_form)
+}
+
+pub fn with_any_form(take forms: Map<Int, Int>, take pairs: List<(Int, Int)>) -> Fields<Int, Int> {
+  Fields.matched_by(form_in(_, forms), pairs)
+}
+
+fn form_in(key: Int, forms: Map<Int, Int>) -> Int { forms.get(key) else key }
 
 // A function that takes a closure is proved for the closures that the package gives it, so these
 // two give it ones that could do anything.
@@ -52,8 +71,7 @@ pub fn are_equal(a: Headers, b: Headers) -> Bool {
   a == b
 }
 
-// A stored function is likewise proved for the ones that the package stores, so this stores one
-// that could give any answer.
+// This stores a join that could give any answer.
 pub fn any_join(take answers: Map<(Int, Int), Int>) -> Rule<Int> {
   :joinable(look_up(_, _, answers))
 }
@@ -62,14 +80,20 @@ fn look_up(edit earlier: Int, later: Int, answers: Map<(Int, Int), Int>) {
   earlier = answers.get((earlier, later)) else earlier
 }
 
-pub fn collapse_by_any(fields: Fields<Int, Int>, key: Int, rules: Rules<Int, Int>) -> Int? {
+pub fn collapse_by_any(fields: Fields<Int, Int>, rules: Rules<Int, Int>) -> Map<Int, Int>? {
   claim never panics
-  claim if result is not none and rules.get(key) is some(:joinable(join)) {
-    result == all_joined(fields.values_of(key), join)
+  claim every key: Int {
+    if result is some(map) and fields.rule_for(key, rules) is some(:joinable(join)) {
+      map.get(fields.form_of(key)) == all_joined(fields.values_of(key), join)
+    }
   }
 
-  map = fields.collapse(rules) catch _ { return none }
-  try map.get(key)
+  fields.collapse(rules) catch _ { return none }
+}
+
+// No rule that was declared for another spelling covers the key.
+pub spec fn has_no_rival(fields: Headers, key: Text, rules: Rules<Text, Text>) -> Bool {
+  every declared, _ in rules { declared == key or not fields.matches(declared, key) }
 }
 
 // A key that's `joined_by` a separator loses none of its text, whatever the other keys' rules are.
@@ -80,12 +104,19 @@ pub fn collapse_texts(
   take rules: Rules<Text, Text>,
 ) -> Map<Text, Text> {
   spec values = fields.values_of(key)
-  claim if succeeds and values.size > 0 and fits_in_text(values.join(separator)) {
-    result.get(key) is some(joined) and joined == values.join(separator)
+  claim if succeeds
+      and has_no_rival(fields, key, old rules)
+      and values.size > 0
+      and fits_in_text(values.join(separator)) {
+    result.get(fields.form_of(key)) is some(joined) and joined == values.join(separator)
   }
 
   proof if fits_in_text(values.join(separator)) { joined_by_keeps_every_text(values, separator) }
   rules[key] = joined_by(separator)
+  prove if has_no_rival(fields, key, old rules) {
+    identical(fields.rule_for(key, rules), rules.get(key))
+  }
+
   fields.collapse(rules)
 }
 
@@ -93,12 +124,14 @@ pub fn collapse_texts(
 pub fn put_by_any(edit fields: Fields<Int, Int>, key: Int, value: Int, rules: Rules<Int, Int>) {
   claim never panics
   spec values = (old fields).values_of(key)
-  claim if rules.get(key) is some(:joinable(join)) and values.last() is some(last) {
+  claim if (old fields).rule_for(key, rules) is some(:joinable(join))
+      and values.last() is some(last) {
     fields.values_of(key).last() == all_joined([last, value], join)
   }
 
   fields.put(key, value, rules)
-  prove if rules.get(key) is some(:joinable(join)) and (old fields).last(key) is some(last) {
+  prove if fields.rule_for(key, rules) is some(:joinable(join))
+      and (old fields).last(key) is some(last) {
     fields.last(key) == all_joined([last, value], join)
   }
 }
@@ -111,13 +144,17 @@ pub fn put_text(
   take rules: Rules<Text, Text>,
 ) {
   spec values = (old fields).values_of(key)
-  claim if values.last() is some(last) {
+  claim if has_no_rival(old fields, key, old rules) and values.last() is some(last) {
     fields.values_of(key).last() is some(joined) and joined == last + separator + value
   }
 
   rules[key] = joined_by(separator)
+  prove if has_no_rival(fields, key, old rules) {
+    identical(fields.rule_for(key, rules), rules.get(key))
+  }
+
   fields.put(key, value, rules)
-  prove if (old fields).last(key) is some(last) {
+  prove if has_no_rival(old fields, key, old rules) and (old fields).last(key) is some(last) {
     fields.last(key) is some(joined) and joined == last + separator + value
   }
 }
@@ -128,7 +165,7 @@ pub type Name = host | accept | other(Text)
 pub data Upload { file_name: Text?, bytes: List<u8> }
 
 pub fn set_host(edit form: Fields<Name, Upload>, take upload: Upload) {
-  claim form.values_of(:accept) == (old form).values_of(:accept)
+  claim form.matches(:host, :accept) or form.values_of(:accept) == (old form).values_of(:accept)
 
   form.set(:host, upload)
 }

@@ -53,23 +53,28 @@ pub Duplicate<K: Shown> is Shown {
 pub fn Fields.put(edit self, take key: K, take value: V, rules: Rules<K, V>) fails Duplicate<K> {
   spec fields = (old self).sequence()
   spec field = Field { key: old key, value: old value }
-  spec places = places_in(fields, old key)
+  spec places = places_in(fields, old @matching, (old self).form_of(old key))
   spec values = (old self).values_of(old key)
-  spec rule = rules.get(old key)
+  spec rule = (old self).rule_for(old key, rules)
   claim fails == (values.size > 0 and rule is some(:single))
   claim if fails { identical(self, old self) }
-  claim if fails Duplicate { key: refused } { refused == old key }
+  claim if fails Duplicate { key: refused } { refused == @form_of(old key) }
   claim if values.size == 0 or rule is none { identical(@sequence(), fields + [field]) }
 
   claim if rule is some(:replaceable) { identical(@values_of(old key), [old value]) }
   claim if rule is some(:replaceable) and places.first() is some(at) {
-    identical(@sequence(), fields[..at] + [field] + others_in(fields[at + 1..], old key))
+    identical(
+      @sequence(),
+      fields[..at]
+        + [Field { key: fields[at].key, value: old value }]
+        + others_in(fields[at + 1..], @matching, @form_of(old key)),
+    )
   }
 
   // Joining changes nothing but the value of the key's last occurrence.
   claim if rule is some(:joinable(_)) and places.last() is some(at) {
     @sequence().get(at) is some(joined)
-      and joined.key == old key
+      and identical(joined.key, fields[at].key)
       and identical(@sequence(), fields.with_item_at(at, joined))
   }
 
@@ -80,8 +85,8 @@ pub fn Fields.put(edit self, take key: K, take value: V, rules: Rules<K, V>) fai
 
   claim @differs_only_at(old key, old self)
 
-  proof values_are_in_slots(@slots, key)
-  proof places_are_slots(@slots, key)
+  proof values_are_in_slots(@slots, @matching, @form_of(key))
+  proof places_are_slots(@slots, @matching, @form_of(key))
   count = @count(key)
   if count == 0 { return @add(key, value) }
 
@@ -97,6 +102,11 @@ pub fn Fields.put(edit self, take key: K, take value: V, rules: Rules<K, V>) fai
 // rule is lent, since a join's arguments may be large, and so the caller supplies `if_several`.
 fn Fields.find_rule(self, key: K, rules: Rules<K, V>, if_several: Rule<V>) -> read Rule<V>? {
   from rules, if_several
+  proved require if_several is :single
+  claim identical(result, @rule_for(key, rules))
+
+  // This follows, but saves a caller's proof from having to find it.
+  claim @matching.is_chosen() or identical(result, rules.get(key))
 
   form = @chosen_form(key) else return rules.get(key)
   var found: read Rule<V>? = none
@@ -112,9 +122,14 @@ fn Fields.find_rule(self, key: K, rules: Rules<K, V>, if_several: Rule<V>) -> re
 // Returns the rules under their keys' standard forms, so that a collapse passes over them only
 // once. If no form was chosen they're that already, and this returns none.
 fn Fields.rules_by_form(self, rules: Rules<K, V>) -> Rules<K, V>? {
+  claim every form: K {
+    identical((result else rules).get(form), rule_in(rules, @matching, form))
+  }
+
+  if not @matching.is_chosen() { return none }
   var by_form = Rules<K, V>()
   for declared, rule in rules {
-    form = try @chosen_form(declared)
+    form = @matching.choose(declared).form
     by_form[form] = if by_form.has(form) { :single } else { rule }
   }
 

@@ -9,36 +9,73 @@ pub spec fn Fields.sequence(self) -> List<Field<K, V>> { live(@slots) }
 // The fields that an iterator has yet to give, in order.
 pub spec fn Iter.remaining(self) -> List<Field<K, V>> { live(@rest) }
 
-// A key's values, in order.
-pub spec fn Fields.values_of(self, key: K) -> List<V> { values_in(@sequence(), key) }
+// A key's standard form, which is the key itself if no form was chosen.
+pub spec fn Fields.form_of(self, key: K) -> K { @matching.form_of(key) }
 
-// Each key once, in the order of their first occurrences.
-pub spec fn Fields.key_order(self) -> List<K> { keys_in(@sequence()) }
+pub spec fn Fields.forms_of(self, keys: [K]) -> List<K> { @matching.forms_of(keys) }
+
+// The two are spellings of the same key.
+pub spec fn Fields.matches(self, a: K, b: K) -> Bool { @form_of(a) == @form_of(b) }
+
+// Each key is its own standard form, and so only matches itself.
+pub spec fn Fields.is_exact(self) -> Bool {
+  every key: K { identical(@form_of(key), key) }
+}
+
+// Both have the same choice of form.
+pub spec fn Fields.matches_like(self, other: Fields<K, V>) -> Bool {
+  identical(@matching, other.matching)
+}
+
+// A key's fields, in order, however they're spelled.
+pub spec fn Fields.fields_of(self, key: K) -> List<Field<K, V>> {
+  fields_in(@sequence(), @matching, @form_of(key))
+}
+
+// A key's values, in order.
+pub spec fn Fields.values_of(self, key: K) -> List<V> {
+  values_in(@sequence(), @matching, @form_of(key))
+}
+
+// Each key once, in the order of their first occurrences and spelled as those are.
+pub spec fn Fields.key_order(self) -> List<K> { keys_in(@sequence(), @matching) }
 
 // The fields of all other keys are the same in both, and in the same relative order.
 pub spec fn Fields.differs_only_at(self, key: K, other: Fields<K, V>) -> Bool {
   // So every other key has the same values in both.
   claim if result {
     every kept: K {
-      kept == key or identical(@values_of(kept), other.values_of(kept))
+      @matches(kept, key) or identical(@values_of(kept), other.values_of(kept))
     }
   }
 
+  ours = others_in(@sequence(), @matching, @form_of(key))
+  theirs = others_in(other.sequence(), @matching, @form_of(key))
   prove every kept: K {
-    kept == key
-      or (identical(values_in(others_in(@sequence(), key), kept), @values_of(kept))
-        and identical(values_in(others_in(other.sequence(), key), kept), other.values_of(kept)))
+    @matches(kept, key)
+      or (identical(values_in(ours, @matching, @form_of(kept)), @values_of(kept))
+        and identical(
+          values_in(theirs, @matching, @form_of(kept)),
+          values_in(other.sequence(), @matching, @form_of(kept)),
+        ))
   } by {
-    others_have_same_values(@sequence(), key, kept)
-    others_have_same_values(other.sequence(), key, kept)
+    others_have_same_values(@sequence(), @matching, @form_of(key), @form_of(kept))
+    others_have_same_values(other.sequence(), @matching, @form_of(key), @form_of(kept))
   }
 
-  identical(others_in(@sequence(), key), others_in(other.sequence(), key))
+  @matches_like(other) and identical(ours, theirs)
+}
+
+// The rule that was declared for a matching key, or single if there are several.
+pub spec fn Fields.rule_for(self, key: K, rules: Rules<K, V>) -> Rule<V>? {
+  claim @matching.is_chosen() or identical(result, rules.get(key))
+
+  rule_in(rules, @matching, @form_of(key))
 }
 
 // The key is repeated, and is single or has no rule.
 pub spec fn Fields.offends(self, key: K, rules: Rules<K, V>) -> Bool {
-  @values_of(key).size > 1 and rules.get(key) is none | some(:single)
+  @values_of(key).size > 1 and @rule_for(key, rules) is none | some(:single)
 }
 
 // The gaps that removals left don't outnumber the fields. This is what keeps a pass over the slots
@@ -68,26 +105,84 @@ pub spec fn fits_in_text(bytes: [u8]) -> Bool { bytes.size <= 1 << 48 }
 
 spec fn live<K, V>(slots: [Field<K, V>?]) -> List<Field<K, V>> { slots.filter_map(slot => slot) }
 
-spec fn values_in<K: Key, V>(fields: [Field<K, V>], key: K) -> List<V> {
-  fields.filter(field => field.key == key).map(field => field.value)
+// The terms below name a key by its standard form.
+
+spec fn Matching.form_of(self, key: K) -> K { @returned_form(key) else key }
+
+// Only claims use this. To a proof it's none if the user's form panics or never ends, so the terms
+// have a value for every key.
+fn Matching.returned_form(self, key: K) -> K? { @choose(key).form }
+
+spec fn Matching.forms_of(self, keys: [K]) -> List<K> { keys.map(key => @form_of(key)) }
+
+spec fn fields_in<K: Key + Owned, V>(
+  fields: [Field<K, V>],
+  matching: Matching<K>,
+  form: K,
+) -> List<Field<K, V>> {
+  fields.filter(field => matching.form_of(field.key) == form)
 }
 
-spec fn keys_in<K: Key, V>(fields: [Field<K, V>]) -> List<K> {
+spec fn values_in<K: Key + Owned, V>(
+  fields: [Field<K, V>],
+  matching: Matching<K>,
+  form: K,
+) -> List<V> {
+  fields_in(fields, matching, form).map(field => field.value)
+}
+
+spec fn keys_in<K: Key + Owned, V>(fields: [Field<K, V>], matching: Matching<K>) -> List<K> {
   last = fields.last() else return []
-  earlier = keys_in(fields[..fields.size - 1])
-  if earlier.has(last.key) { earlier } else { earlier + [last.key] }
+  earlier = keys_in(fields[..fields.size - 1], matching)
+  if matching.forms_of(earlier).has(matching.form_of(last.key)) {
+    earlier
+  } else {
+    earlier + [last.key]
+  }
 }
 
 // The fields that don't have the key, in order.
-spec fn others_in<K: Key, V>(fields: [Field<K, V>], key: K) -> List<Field<K, V>> {
-  fields.filter(field => field.key != key)
+spec fn others_in<K: Key + Owned, V>(
+  fields: [Field<K, V>],
+  matching: Matching<K>,
+  form: K,
+) -> List<Field<K, V>> {
+  fields.filter(field => matching.form_of(field.key) != form)
 }
 
 // Where the key occurs among the fields, in ascending order.
-spec fn places_in<K: Key, V>(fields: [Field<K, V>], key: K) -> List<Int> {
-  claim every at in result { 0 <= at < fields.size and fields[at].key == key }
+spec fn places_in<K: Key + Owned, V>(
+  fields: [Field<K, V>],
+  matching: Matching<K>,
+  form: K,
+) -> List<Int> {
+  claim every at in result {
+    0 <= at < fields.size and matching.form_of(fields[at].key) == form
+  }
 
   if fields.size == 0 { return [] }
   last = fields.size - 1
-  places_in(fields[..last], key) + if fields[last].key == key { [last] } else { [] }
+  places_in(fields[..last], matching, form)
+    + if matching.form_of(fields[last].key) == form { [last] } else { [] }
+}
+
+spec fn rule_in<K: Key + Copy + Owned, V>(
+  rules: Rules<K, V>,
+  matching: Matching<K>,
+  form: K,
+) -> Rule<V>? {
+  claim (result is none) == every declared, _ in rules { matching.form_of(declared) != form }
+  claim every declared, rule in rules {
+    if matching.form_of(declared) == form {
+      if any other, _ in rules { other != declared and matching.form_of(other) == form } {
+        result is some(:single)
+      } else {
+        identical(result, some(rule))
+      }
+    }
+  }
+
+  covering = rules.entry_list().filter(entry => matching.form_of(entry.key) == form)
+  if covering.size > 1 { return :single }
+  (try covering.first()).value
 }

@@ -3,13 +3,17 @@
 part of ordered_fields
 
 // A field's place in the list is the number of fields in the slots before its own.
-proof fn places_are_slots<K: Key, V>(slots: [Field<K, V>?], key: K) {
-  spec places = places_in(live(slots), key)
-  spec found = slots_of(slots, key)
+proof fn places_are_slots<K: Key + Owned, V>(
+  slots: [Field<K, V>?],
+  matching: Matching<K>,
+  form: K,
+) {
+  spec places = places_in(live(slots), matching, form)
+  spec found = slots_of(slots, matching, form)
   claim places.size == found.size
   claim every n in 0..found.size { places[n] == live(slots[..found[n]]).size }
 
-  if slots.size > 0 { places_are_slots(slots[..slots.size - 1], key) }
+  if slots.size > 0 { places_are_slots(slots[..slots.size - 1], matching, form) }
 }
 
 proof fn live_around<K, V>(slots: [Field<K, V>?], at: Int) {
@@ -44,22 +48,28 @@ proof fn field_removed<K, V>(slots: [Field<K, V>?], at: Int) {
   live_around(slots.with_item_at(at, none), at)
 }
 
-proof fn key_removed<K: Key, V>(before: [Field<K, V>?], after: [Field<K, V>?], key: K) {
+proof fn key_removed<K: Key + Owned, V>(
+  before: [Field<K, V>?],
+  after: [Field<K, V>?],
+  matching: Matching<K>,
+  form: K,
+) {
   require before.size == after.size
   require every at in 0..before.size {
-    identical(after[at], if holds(before[at], key) { none } else { before[at] })
+    identical(after[at], if holds(before[at], matching, form) { none } else { before[at] })
   }
 
-  claim identical(live(after), others_in(live(before), key))
+  claim identical(live(after), others_in(live(before), matching, form))
 
   if before.size > 0 {
-    key_removed(before[..before.size - 1], after[..after.size - 1], key)
+    key_removed(before[..before.size - 1], after[..after.size - 1], matching, form)
   }
 }
 
-proof fn key_set<K: Key, V>(
+proof fn key_set<K: Key + Owned, V>(
   before: [Field<K, V>?],
   after: [Field<K, V>?],
+  matching: Matching<K>,
   field: Field<K, V>,
   first: Int,
 ) {
@@ -67,40 +77,60 @@ proof fn key_set<K: Key, V>(
   require before[first] is not none, identical(after[first], some(field))
   require every at in 0..first { identical(after[at], before[at]) }
   require every at in first + 1..before.size {
-    identical(after[at], if holds(before[at], field.key) { none } else { before[at] })
+    identical(
+      after[at],
+      if holds(before[at], matching, matching.form_of(field.key)) { none } else { before[at] },
+    )
   }
 
   spec place = live(before[..first]).size
   claim place < live(before).size
   claim identical(
     live(after),
-    live(before)[..place] + [field] + others_in(live(before)[place + 1..], field.key),
+    live(before)[..place]
+      + [field]
+      + others_in(live(before)[place + 1..], matching, matching.form_of(field.key)),
   )
 
   // Split both lists at the first occurrence. What follows it has simply had the key removed.
   live_around(before, first)
   live_around(after, first)
-  key_removed(before[first + 1..], after[first + 1..], field.key)
+  key_removed(before[first + 1..], after[first + 1..], matching, matching.form_of(field.key))
 }
 
-proof fn others_stay<K: Key, V>(before: [Field<K, V>?], after: [Field<K, V>?], key: K) {
+proof fn others_stay<K: Key + Owned, V>(
+  before: [Field<K, V>?],
+  after: [Field<K, V>?],
+  matching: Matching<K>,
+  form: K,
+) {
   require before.size == after.size
   require every at in 0..before.size {
     identical(before[at], after[at])
-      or (holds(before[at], key) and (after[at] is none or holds(after[at], key)))
+      or (holds(before[at], matching, form)
+        and (after[at] is none or holds(after[at], matching, form)))
   }
 
-  claim identical(others_in(live(after), key), others_in(live(before), key))
+  claim identical(others_in(live(after), matching, form), others_in(live(before), matching, form))
 
   if before.size > 0 {
-    others_stay(before[..before.size - 1], after[..after.size - 1], key)
+    others_stay(before[..before.size - 1], after[..after.size - 1], matching, form)
   }
 }
 
-proof fn others_have_same_values<K: Key, V>(fields: [Field<K, V>], key: K, kept: K) {
-  claim kept == key or identical(values_in(others_in(fields, key), kept), values_in(fields, kept))
+proof fn others_have_same_values<K: Key + Owned, V>(
+  fields: [Field<K, V>],
+  matching: Matching<K>,
+  form: K,
+  kept: K,
+) {
+  claim kept == form
+    or identical(
+      values_in(others_in(fields, matching, form), matching, kept),
+      values_in(fields, matching, kept),
+    )
 
   if fields.size > 0 {
-    others_have_same_values(fields[..fields.size - 1], key, kept)
+    others_have_same_values(fields[..fields.size - 1], matching, form, kept)
   }
 }

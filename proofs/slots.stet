@@ -2,69 +2,115 @@
 
 part of ordered_fields
 
-spec fn holds<K: Key, V>(slot: Field<K, V>?, key: K) -> Bool {
-  slot is some(field) and field.key == key
+spec fn holds<K: Key + Owned, V>(slot: Field<K, V>?, matching: Matching<K>, form: K) -> Bool {
+  slot is some(field) and matching.form_of(field.key) == form
 }
 
-// What the index says of a key.
-spec fn indexed_slots<K: Key>(index: Map<K, Deque<Size>>, key: K) -> List<Size> {
-  if index.get(key) is some(positions) { positions.items() } else { [] }
+// What the index says of the key that has a standard form.
+spec fn indexed_slots<K: Key>(index: Map<K, Deque<Size>>, form: K) -> List<Size> {
+  if index.get(form) is some(positions) { positions.items() } else { [] }
 }
 
-// What the index ought to say of a key.
-spec fn slots_of<K: Key, V>(slots: [Field<K, V>?], key: K) -> List<Int> {
-  claim every at in result { 0 <= at < slots.size and holds(slots[at], key) }
+// What the index ought to say of it.
+spec fn slots_of<K: Key + Owned, V>(
+  slots: [Field<K, V>?],
+  matching: Matching<K>,
+  form: K,
+) -> List<Int> {
+  claim every at in result { 0 <= at < slots.size and holds(slots[at], matching, form) }
   claim every j in 0..result.size {
     every i in 0..j { result[i] < result[j] }
   }
 
-  claim every at in 0..slots.size { not holds(slots[at], key) or result.has(at) }
+  claim every at in 0..slots.size { not holds(slots[at], matching, form) or result.has(at) }
 
   if slots.size == 0 { return [] }
   last = slots.size - 1
-  slots_of(slots[..last], key) + if holds(slots[last], key) { [last] } else { [] }
+  slots_of(slots[..last], matching, form)
+    + if holds(slots[last], matching, form) { [last] } else { [] }
 }
 
-proof fn all_keys_stay<K: Key, V>(before: [Field<K, V>?], after: [Field<K, V>?]) {
+proof fn all_keys_stay<K: Key + Owned, V>(
+  before: [Field<K, V>?],
+  after: [Field<K, V>?],
+  matching: Matching<K>,
+) {
   require before.size == after.size
   require every at in 0..before.size { before[at]?.key == after[at]?.key }
-  claim every key: K { slots_of(after, key) == slots_of(before, key) }
+  claim every form: K {
+    slots_of(after, matching, form) == slots_of(before, matching, form)
+  }
 }
 
-proof fn other_keys_stay<K: Key, V>(before: [Field<K, V>?], after: [Field<K, V>?], key: K) {
+proof fn other_keys_stay<K: Key + Owned, V>(
+  before: [Field<K, V>?],
+  after: [Field<K, V>?],
+  matching: Matching<K>,
+  form: K,
+) {
   require before.size == after.size
   require every at in 0..before.size {
     identical(before[at], after[at])
-      or (holds(before[at], key) and (after[at] is none or holds(after[at], key)))
+      or (holds(before[at], matching, form)
+        and (after[at] is none or holds(after[at], matching, form)))
   }
 
   claim every other: K {
-    if other != key { slots_of(after, other) == slots_of(before, other) }
+    if other != form {
+      slots_of(after, matching, other) == slots_of(before, matching, other)
+    }
   }
 }
 
-proof fn only_slot<K: Key, V>(slots: [Field<K, V>?], key: K, only: Int) {
+proof fn only_slot<K: Key + Owned, V>(
+  slots: [Field<K, V>?],
+  matching: Matching<K>,
+  form: K,
+  only: Int,
+) {
   require 0 <= only < slots.size
-  require every at in 0..slots.size { holds(slots[at], key) == (at == only) }
-  claim slots_of(slots, key) == [only]
+  require every at in 0..slots.size { holds(slots[at], matching, form) == (at == only) }
+  claim slots_of(slots, matching, form) == [only]
 }
 
-proof fn slot_emptied<K: Key, V>(slots: [Field<K, V>?], key: K, n: Int) {
-  require 0 <= n < slots_of(slots, key).size
-  claim slots_of(slots.with_item_at(slots_of(slots, key)[n], none), key)
-    == slots_of(slots, key).without(n)
+proof fn slot_emptied<K: Key + Owned, V>(
+  slots: [Field<K, V>?],
+  matching: Matching<K>,
+  form: K,
+  n: Int,
+) {
+  require 0 <= n < slots_of(slots, matching, form).size
+  claim slots_of(slots.with_item_at(slots_of(slots, matching, form)[n], none), matching, form)
+    == slots_of(slots, matching, form).without(n)
 }
 
 // Reading a key's slots gives what a search of the plain list would.
-proof fn values_are_in_slots<K: Key, V>(slots: [Field<K, V>?], key: K) {
-  spec values = values_in(live(slots), key)
-  spec found = slots_of(slots, key)
+proof fn values_are_in_slots<K: Key + Owned, V>(
+  slots: [Field<K, V>?],
+  matching: Matching<K>,
+  form: K,
+) {
+  spec values = values_in(live(slots), matching, form)
+  spec found = slots_of(slots, matching, form)
   claim values.size == found.size
   claim every n in 0..found.size {
     slots[found[n]] is some(field) and identical(field.value, values[n])
   }
 
-  if slots.size > 0 { values_are_in_slots(slots[..slots.size - 1], key) }
+  if slots.size > 0 { values_are_in_slots(slots[..slots.size - 1], matching, form) }
+}
+
+proof fn fields_are_in_slots<K: Key + Owned, V>(
+  slots: [Field<K, V>?],
+  matching: Matching<K>,
+  form: K,
+) {
+  spec fields = fields_in(live(slots), matching, form)
+  spec found = slots_of(slots, matching, form)
+  claim fields.size == found.size
+  claim every n in 0..found.size { identical(slots[found[n]], some(fields[n])) }
+
+  if slots.size > 0 { fields_are_in_slots(slots[..slots.size - 1], matching, form) }
 }
 
 proof fn live_size<K, V>(slots: [Field<K, V>?]) {
@@ -87,14 +133,14 @@ proof fn gaps_closed<K, V>(slots: [Field<K, V>?]) {
 }
 
 // Once the gaps are closed, a field's slot is the number of fields that were before it.
-proof fn key_renumbered<K: Key, V>(slots: [Field<K, V>?], key: K) {
-  spec before = slots_of(slots, key)
-  spec after = slots_of(without_gaps(slots), key)
+proof fn key_renumbered<K: Key + Owned, V>(slots: [Field<K, V>?], matching: Matching<K>, form: K) {
+  spec before = slots_of(slots, matching, form)
+  spec after = slots_of(without_gaps(slots), matching, form)
   claim after.size == before.size
   claim every n in 0..before.size { after[n] == live(slots[..before[n]]).size }
 
   if slots.size > 0 {
-    key_renumbered(slots[..slots.size - 1], key)
+    key_renumbered(slots[..slots.size - 1], matching, form)
     gaps_closed(slots[..slots.size - 1])
   }
 }

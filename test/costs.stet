@@ -107,7 +107,7 @@ fn use_many_rules_with_exact_keys() -> Bool {
   true
 }
 
-fn look_up(key: Int, forms: [Int]) -> Int { forms[key] }
+fn unaliased(key: Int, aliases: [Int]) -> Int { aliases.get(key) else key }
 
 fn add_weighted(edit total: Int, amount: Int, weights: [Int]) { total += weights[amount] }
 
@@ -115,7 +115,7 @@ fn add_weighted(edit total: Int, amount: Int, weights: [Int]) { total += weights
 fn put_with_large_tables() -> Bool {
   ones = List.filled(1_000_000, 1)
   weighted = Rules<Int, Int>.of_pairs([(0, :joinable(add_weighted(_, _, ones)))])
-  var form = Fields<Int, Int>.matched_by(look_up(_, ones), [(0, 0)])
+  var form = Fields<Int, Int>.matched_by(unaliased(_, ones), [(0, 0)])
   for key in 0..100_000 {
     form.put(key, key, weighted) catch _ { return false }
     form.retain(_ => true)
