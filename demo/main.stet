@@ -1,6 +1,6 @@
 // A program that uses the package. It edits a request's headers as a proxy would, and then
 // collapses them to a map. A second request is refused for its repeats.
-import ordered_fields { Fields, Rules, joined_by }
+import ordered_fields { Fields, Rules, header_form, joined_by }
 
 type Headers = Fields<Text, Text>
 
@@ -12,10 +12,8 @@ const rules = Rules<Text, Text>.of_pairs([
   ("cookie", joined_by("; ")),
 ])
 
-fn headers_of(lines: [(Str, Str)]) -> Headers {
-  // Header names ignore case, so without this "HOST" would get past the rule for "host".
-  Headers.of(lines.map(((name, value)) => (name.lower_ascii(), copy value)))
-}
+// Header names ignore case, so with `Headers.of`, "HOST" would get past the rule for "host".
+fn headers_of(take lines: List<(Text, Text)>) -> Headers { Headers.matched_by(header_form, lines) }
 
 fn print_collapsed(headers: Headers) {
   map = headers.collapse(rules) catch repeats { return Console.print("Refused: {repeats}") }
@@ -29,7 +27,7 @@ fn main() {
     ("Connection", "close"),
     ("Accept", "text/html"),
     ("Cookie", "theme=dark"),
-    ("Accept", "image/png"),
+    ("ACCEPT", "image/png"),
     ("Cookie", "tracker=42"),
     ("Cookie", "cart=3"),
   ])

@@ -6,11 +6,11 @@ test "the demo forwards one request and refuses the other" {
   expect code == 0
   expect stdout.out.utf8_lossy().lines() == [
     "Forwarded:",
-    "  host: backend.example",
-    "  accept: text/html",
-    "  cookie: theme=dark",
-    "  accept: image/png, */*",
-    "  cookie: cart=3",
+    "  Host: backend.example",
+    "  Accept: text/html",
+    "  Cookie: theme=dark",
+    "  ACCEPT: image/png, */*",
+    "  Cookie: cart=3",
     "Collapsed:",
     "  host: backend.example",
     "  accept: text/html, image/png, */*",
