@@ -107,11 +107,9 @@ pub fn Fields.collapse<K, V: Owned + Copy>(self, rules: Rules<K, V>) -> Map<K, V
         == (@forms_of(done).has(@form_of(other)) and not @offends(other, rules))
     }
 
-    invariant every other, value in map {
-      if by_form.get(other) is some(:joinable(join)) {
-        identical(some(value), all_joined(values_in(@sequence(), @matching, other), join))
-      } else {
-        identical(some(value), values_in(@sequence(), @matching, other).last())
+    invariant every other: K {
+      if map.has(@form_of(other)) {
+        identical(map.get(@form_of(other)), collapsed(@values_of(other), @rule_for(other, rules)))
       }
     }
 
@@ -125,9 +123,35 @@ pub fn Fields.collapse<K, V: Owned + Copy>(self, rules: Rules<K, V>) -> Map<K, V
         and repeat.is_single == (by_form.get(repeat.key) is some(:single))
     }
 
+    invariant every repeat in repeats { @forms_of(done).has(repeat.key) }
+    invariant every j in 0..repeats.size {
+      every i in 0..j { repeats[i].key != repeats[j].key }
+    }
+
+    prove not @forms_of(done).has(@form_of(key))
+    prove identical(@forms_of(keys[..at + 1]), @forms_of(done) + [@form_of(key)])
+    prove every other: K {
+      if @matches(other, key) {
+        identical(@values_of(other), @values_of(key))
+          and identical(@rule_for(other, rules), @rule_for(key, rules))
+      }
+    }
+
     chosen = @chosen_form(key)
     form = chosen else key
     if @one_value(key, form, by_form) is some(value) {
+      prove identical(some(value), collapsed(@values_of(key), by_form.get(form))) by {
+        unfold collapsed(@values_of(key), by_form.get(form)) 1
+      }
+
+      proof same_rule_collapses_alike(@values_of(key), by_form.get(form), @rule_for(key, rules))
+      prove identical(some(value), collapsed(@values_of(key), @rule_for(key, rules)))
+      prove every other: K {
+        if @matches(other, key) {
+          identical(some(value), collapsed(@values_of(other), @rule_for(other, rules)))
+        }
+      }
+
       map[form] = value
     } else {
       is_single = by_form.get(form) is some(:single)
@@ -136,6 +160,14 @@ pub fn Fields.collapse<K, V: Owned + Copy>(self, rules: Rules<K, V>) -> Map<K, V
   }
 
   if not repeats.is_empty() { fail Repeats { repeats } }
+  prove every key: K { map.has(@form_of(key)) == (@values_of(key).size > 0) }
+  prove every key: K {
+    identical(map.get(@form_of(key)), collapsed(@values_of(key), @rule_for(key, rules)))
+  } by {
+    prove identical(by_form.get(@form_of(key)), @rule_for(key, rules))
+    cases map.has(@form_of(key))
+  }
+
   map
 }
 

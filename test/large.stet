@@ -127,6 +127,8 @@ fn spelling(n: Int) -> Text {
   text
 }
 
+fn add_up(edit sum: Int, amount: Int) { sum += amount }
+
 fn run_spellings() {
   Console.print("{total} spellings of one key")
   spellings = List.filled_by(total, n => spelling(n))
@@ -156,6 +158,12 @@ fn run_spellings() {
   timed("  collapse", () => {
     map = headers.collapse(rules) catch _ { return false }
     map.size == 1 and map[name] == total - 1
+  })
+
+  timed("  collapse by joining", () => {
+    sums = Rules<Text, Int>.of_pairs([(name, :joinable(add_up))])
+    map = headers.collapse(sums) catch _ { return false }
+    map[name] == total * (total - 1) / 2
   })
 
   timed("  remove each occurrence, oldest first", () => {
