@@ -144,7 +144,11 @@ pub fn Fields.collapse<K, V: Owned + Copy>(self, rules: Rules<K, V>) -> Map<K, V
         unfold collapsed(@values_of(key), by_form.get(form)) 1
       }
 
-      proof same_rule_collapses_alike(@values_of(key), by_form.get(form), @rule_for(key, rules))
+      prove identical(by_form.get(form), @rule_for(key, rules))
+      prove identical(
+        collapsed(@values_of(key), by_form.get(form)),
+        collapsed(@values_of(key), @rule_for(key, rules)),
+      )
       prove identical(some(value), collapsed(@values_of(key), @rule_for(key, rules)))
       prove every other: K {
         if @matches(other, key) {
@@ -164,7 +168,7 @@ pub fn Fields.collapse<K, V: Owned + Copy>(self, rules: Rules<K, V>) -> Map<K, V
   prove every key: K {
     identical(map.get(@form_of(key)), collapsed(@values_of(key), @rule_for(key, rules)))
   } by {
-    prove identical(by_form.get(@form_of(key)), @rule_for(key, rules))
+    unfold collapsed(@values_of(key), @rule_for(key, rules)) 2
     cases map.has(@form_of(key))
   }
 

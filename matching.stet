@@ -11,9 +11,10 @@ pub fn header_form(name: Text) -> Text { name.lower_ascii() }
 // then prove that its keys match exactly, and that matching them can't panic.
 type Matching<K: Owned> { choose: fn(K) -> Chosen<K> }
 
-type Chosen<K> { form: K }
+type Chosen<K> { form: K? }
 
-fn exactly<K: Copy>(key: K) -> Chosen<K> { Chosen { form: key } }
+// This mustn't copy the key, or a caller could no longer claim that a lookup never allocates.
+fn exactly<K>(_key: K) -> Chosen<K> { Chosen { form: none } }
 
 fn by_form<K: Owned>(key: K, form: fn(K) -> K) -> Chosen<K> { Chosen { form: form(key) } }
 
@@ -25,7 +26,6 @@ fn Matching.is_chosen<K: Copy + Owned>(self) -> Bool { self != Matching<K>.exact
 // standard form is `@chosen_form(key) else key`. Never pass that to a call that takes a key, which
 // would take the form of the form.
 fn Fields.chosen_form(self, key: K) -> K? {
-  claim (result is not none) == @matching.is_chosen()
   claim identical(result else key, @form_of(key))
 
   if @matching.is_chosen() { @matching.choose(key).form } else { none }

@@ -108,10 +108,11 @@ fn Fields.find_rule(self, key: K, rules: Rules<K, V>, if_several: Rule<V>) -> re
   // This follows, but saves a caller's proof from having to find it.
   claim @matching.is_chosen() or identical(result, rules.get(key))
 
-  form = @chosen_form(key) else return rules.get(key)
+  if not @matching.is_chosen() { return rules.get(key) }
+  form = @chosen_form(key) else key
   var found: read Rule<V>? = none
   for declared, rule in rules {
-    if @chosen_form(declared) != form { continue }
+    if (@chosen_form(declared) else declared) != form { continue }
     if found is not none { return if_several }
     found = rule
   }
@@ -129,7 +130,7 @@ fn Fields.rules_by_form(self, rules: Rules<K, V>) -> Rules<K, V>? {
   if not @matching.is_chosen() { return none }
   var by_form = Rules<K, V>()
   for declared, rule in rules {
-    form = @matching.choose(declared).form
+    form = @chosen_form(declared) else declared
     by_form[form] = if by_form.has(form) { :single } else { rule }
   }
 

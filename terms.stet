@@ -109,8 +109,8 @@ spec fn live<K, V>(slots: [Field<K, V>?]) -> List<Field<K, V>> { slots.filter_ma
 
 spec fn Matching.form_of(self, key: K) -> K { @returned_form(key) else key }
 
-// Only claims use this. To a proof it's none if the user's form panics or never ends, so the terms
-// have a value for every key.
+// Only claims use this. It's none if no form was chosen. To a proof it's also none if the user's
+// form panics or never ends, so the terms have a value for every key.
 fn Matching.returned_form(self, key: K) -> K? { @choose(key).form }
 
 spec fn Matching.forms_of(self, keys: [K]) -> List<K> { keys.map(key => @form_of(key)) }
