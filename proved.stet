@@ -27,6 +27,35 @@ pub fn with_any_form(take forms: Map<Int, Int>, take pairs: List<(Int, Int)>) ->
 
 fn form_in(key: Int, forms: Map<Int, Int>) -> Int { forms.get(key) else key }
 
+// No spelling of a name hides a value that another spelling finds.
+pub fn read_by_both(fields: Headers, a: Text, b: Text, n: Int) -> Bool {
+  claim result or not fields.matches(a, b)
+
+  fields.count(a) == fields.count(b) and fields.nth(a, n) == fields.nth(b, n)
+}
+
+// No spelling gets a repeat past a rule that its key is single, whatever other rules there are.
+pub fn put_past_single(
+  edit fields: Fields<Int, Int>,
+  declared: Int,
+  sent: Int,
+  rules: Rules<Int, Int>,
+) {
+  claim if rules.get(declared) is some(:single)
+      and (old fields).matches(declared, sent)
+      and (old fields).values_of(declared).size > 0 {
+    fails
+  }
+
+  fields.put(sent, 0, rules)
+}
+
+pub fn collapse_past_single(fields: Fields<Int, Int>, declared: Int, rules: Rules<Int, Int>) {
+  claim if rules.get(declared) is some(:single) and fields.values_of(declared).size > 1 { fails }
+
+  _ = fields.collapse(rules)
+}
+
 // A function that takes a closure is proved for the closures that the package gives it, so these
 // two give it ones that could do anything.
 pub fn keep_any(edit fields: Fields<Int, Int>, kept: [Field<Int, Int>]) {

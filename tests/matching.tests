@@ -175,3 +175,35 @@ test "collapsing doesn't take the form of a form" {
   joined = Rules<Text, Text>.of_pairs([("a", joined_by("+"))])
   expect prefixed().collapse(joined).into_list() == [("x-a", "1"), ("a", "2+3")]
 }
+
+type Name = host | accept | agent | via
+
+// A name, and which of its letters are capitals.
+data Spelled { name: Name, capitals: [Bool; 6] }
+
+fn Spelled.as_sent(self) -> Text {
+  var text = ""
+  for at, letter in @name.name.bytes {
+    text.push_char(Char(if @capitals[at] { letter.upper_ascii() } else { letter }))
+  }
+
+  text
+}
+
+// Adds some fields and puts others, and returns all that a user can see apart from their spellings.
+fn outcome(added: [Text], put: [Text]) -> List<Text> {
+  var all_rules = copy rules, headers = Headers.matched_by(header_form), seen = List<Text>()
+  all_rules["aGent"] = :replaceable
+  for n, name in added { headers.add(name, "added {n}") }
+  for n, name in put {
+    headers.put(name, "put {n}", all_rules) catch e { seen.push("{n}: {e}") }
+  }
+
+  for name in added + put { seen.push("{headers.all(name)}") }
+  seen + ["{headers.collapse(all_rules)}" catch e { "{e}" }]
+}
+
+test "spelling changes no value, refusal or collapse" (added: List<Spelled>, put: List<Spelled>) {
+  expect outcome(added.map(key => key.as_sent()), put.map(key => key.as_sent()))
+    == outcome(added.map(key => "{key.name}"), put.map(key => "{key.name}"))
+}
