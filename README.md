@@ -1,22 +1,24 @@
 # ordered_fields
 A sequence of keyed fields in which keys may repeat, such as a message's headers or a submitted form.
 It keeps every field in order, finds a key's occurrences without a search, and collapses to an
-ordinary map by the rules that you declare for each key.
+ordinary map by the rules that you declare for each key. Keys can match in any spelling, as header
+names do, while each field keeps the spelling that was sent.
 
 Add it to a program with `stet add PATH/TO/THIS/FOLDER local/ordered_fields`.
 
 ```stet
-import local/ordered_fields { Fields, Rules, joined_by }
+import local/ordered_fields { Fields, Rules, header_form, joined_by }
 
 const rules = Rules<Text, Text>.of_pairs([("host", :single), ("accept", joined_by(", "))])
 
 fn main() {
-  var headers = Fields<Text, Text>.new()
-  for (name, value) in [("Host", "a"), ("Accept", "text/html"), ("HOST", "b"), ("Accept", "*/*")] {
-    headers.add(name.lower_ascii(), value)  // Keys are compared exactly.
+  var headers = Fields<Text, Text>.matched_by(header_form)
+  for (name, value) in [("Host", "a"), ("Accept", "text/html"), ("HOST", "b"), ("accept", "*/*")] {
+    headers.add(name, value)
   }
 
   Console.print("{headers.all("host")}")  // ["a", "b"]
+  Console.print("{headers.keys()}")  // ["Host", "Accept"]
   _ = headers.collapse(rules) catch e { Console.print("{e}") }  // host occurs 2 times, but is single
 
   headers.set("host", "c")
@@ -28,6 +30,19 @@ fn main() {
 
 demo/main.stet is a longer program that uses the package.
 
+## Matching keys
+A collection from `Fields.new` or `Fields.of` matches keys exactly. `Fields.matched_by` takes a named
+function that turns a key into its *standard form*, and two keys then match when their forms are
+equal. `header_form` lowers A to Z and changes nothing else. Your own can be for any type of key.
+
+- Every call that names a key takes any matching spelling, and matching keys count as one key.
+- A field keeps the spelling that it was added with. `iter`, `list`, `occurrences` and `retain` show
+  it, `==` compares it, and `keys()` spells each key as its first remaining occurrence does.
+- A collapsed map, `Duplicate` and `Repeats` name a key by its standard form.
+- The form of a form is never used. If your function would change its own result, then a key from a
+  collapsed map or a failure won't find its fields in the collection.
+- The choice lasts through every edit, and a copy has it too. `==` ignores it.
+
 ## Calls
 Keys can be of any type that a Map's can, if it can be copied and holds no borrow. Values can be of
 any type that holds no borrow and may be dropped. But `list` and `collapse` return copies, so they
@@ -36,28 +51,32 @@ take them out with `remove`. `==` needs values that can be compared. A value tha
 that `replace_nth` has no place for, is dropped.
 
 A key's occurrences are numbered from 0. In the costs, n is the number of fields and k the number
-with that key. An edit's cost is amortized. A call that names a key also takes the time to hash it,
-and a call that costs n may hash every key.
+with that key. With a form, r is the number of rules, and otherwise it's 0. An edit's cost is
+amortized. A call that names a key also takes the time to find its form and hash it, and a call that
+costs n or r may do that for every key. With a form, `collapse` copies the rules once.
 
 | Call | What it does | Cost |
 |-|-|-|
-| `Fields.new()`, `Fields.of(pairs)` | Makes a collection. | 1, n |
+| `Fields.new()`, `Fields.of(pairs)` | Makes a collection whose keys match exactly. | 1, n |
+| `Fields.matched_by(form)`, `Fields.matched_by(form, pairs)` | Makes one whose keys match by their standard forms. | 1, n |
 | `size`, `is_empty()`, `has(key)`, `count(key)` | Counts fields. | 1 |
 | `first(key)`, `last(key)`, `nth(key, i)` | Reads one value, or returns none. | 1 |
 | `all(key)` | Reads a key's values, in order. | k |
+| `occurrences(key)` | Reads a key's fields, in order, with their spellings. | k |
 | `iter()`, `list()` | Reads or copies the fields, in order. | n |
 | `keys()` | Lists each key once, in the order of their first occurrences. | n |
 | `add(key, value)` | Adds a field at the end. | 1 |
-| `set(key, value)` | Replaces the first occurrence in place and removes the rest, or adds an absent key. | k |
-| `replace_nth(key, i, value)`, `edit_nth(key, i, change)` | Changes one occurrence in place, if it's there. | 1 |
+| `set(key, value)` | Replaces the first occurrence's value in place and removes the rest, or adds an absent key. | k |
+| `replace_nth(key, i, value)`, `edit_nth(key, i, change)` | Changes one occurrence's value in place, if it's there. | 1 |
 | `remove_nth(key, i)` | Removes one occurrence, and returns its value. | 1 at either end, up to k between |
 | `remove(key)` | Removes every occurrence, and returns their values. | k |
 | `retain(keep)` | Removes the fields that fail a test. | n |
-| `put(key, value, rules)` | Adds a field under its key's rule. | 1, or k to replace |
-| `collapse(rules)` | Returns a Map in the order of `keys()`, or fails with every offending repeat. | n |
+| `put(key, value, rules)` | Adds a field under its key's rule. | 1 + r, or k + r to replace |
+| `collapse(rules)` | Returns a Map in the order of `keys()`, or fails with every offending repeat. | n + r |
 | `==` | Says whether two have the same fields in the same order. | n |
 
-test/large.stet times the main calls on a million fields. Each took under 400 ms in all.
+test/large.stet times the main calls on a million fields, and on a million spellings of one key. Each
+took under half a second in all.
 
 - To remove many fields, use `retain`. A loop of `remove_nth` in the middle of one key's occurrences
   takes quadratic time.
@@ -67,7 +86,8 @@ test/large.stet times the main calls on a million fields. Each took under 400 ms
 
 ## Rules
 `Rules` is a Map from keys to rules, which only `put` and `collapse` look at. A rule only matters
-when its key repeats.
+when its key repeats. It covers every key that matches its own, so one for "Host" covers "HOST" among
+headers. If two or more rules match the same key, that key is single, whatever they say.
 
 | Rule | `put` of a key that's there | `collapse` of a repeated key |
 |-|-|-|
@@ -80,56 +100,71 @@ when its key repeats.
 repeat and can't be joined, such as Set-Cookie. Take their values out with `remove` before you
 collapse.
 
-A failure's message has the keys as they were sent. `Log.line` escapes them, and `Console.print`
-doesn't.
+A failure's message has the standard forms of the keys that were sent. `Log.line` escapes them, and
+`Console.print` doesn't.
 
 ## What's proved
+Matching keys count as one key in all of these.
+
+**Matching**
+- `matched_by` uses the form that you gave it, taken once, and `new` and `of` match exactly. No edit
+  changes that.
+- Any two matching spellings find the same values.
+- A key's rule is the one that was declared for a matching key, or single if there are several.
+- No spelling gets a repeat past a rule that its key is single, in `put` or in `collapse`.
+
 **Reading**
-- `first`, `last`, `nth`, `all`, `has`, `count`, `size`, `is_empty` and `list` give what a search of
-  the sequence would.
+- `first`, `last`, `nth`, `all`, `occurrences`, `has`, `count`, `size`, `is_empty` and `list` give
+  what a search of the sequence would.
 - `iter` gives every field once, in order, and then ends.
-- `keys()` gives each key once, in the order of their first occurrences.
-- `==` is true exactly when both have the same fields in the same order.
+- `keys()` gives each key once, in the order of their first occurrences and spelled as those are.
+- `==` is true exactly when both have the same fields, spelled alike and in the same order.
 
 **Editing**
-- `of`, `add`, `replace_nth`, `remove_nth`, `remove` and `retain` make or change the sequence exactly
-  as the table says.
+- `of`, `matched_by`, `add`, `replace_nth`, `remove_nth`, `remove` and `retain` make or change the
+  sequence exactly as the table says.
+- A field is added as the caller spelled it, and no edit changes its spelling.
 - Setting a key replaces its first occurrence in place and removes the rest.
 - `edit_nth` calls its closure once with that occurrence's value, keeps what the closure leaves, and
   changes nothing else.
 - Editing one key, with `put` too, leaves all other fields as they were, in the same relative order.
   So every other key has the values that it had.
-- `put` refuses a field exactly when its key is single and already there. It then names that key and
-  changes nothing.
+- `put` refuses a field exactly when its key is single and already there. It then names that key's
+  standard form and changes nothing.
 - Otherwise `put` does what the table of rules says. A replaced value takes the key's first place. A
   joined one goes on to the last occurrence, which stays in its place, as the earlier ones do.
 - The gaps that removals leave never outnumber the fields.
 
 **Collapsing**
-- It fails exactly when a key that's single or has no rule is repeated. It then lists those keys and
-  no others, each once and in the order of `keys()`, with its count and whether it's single.
-- Otherwise the map has every key and no others, in the order of `keys()`.
+- It fails exactly when a key that's single or has no rule is repeated. It then lists the standard
+  forms of those keys and no others, each once and in the order of `keys()`, with its count and
+  whether it's single.
+- Otherwise the map has every key's standard form and no others, in the order of `keys()`.
 - It never joins the values of a key that wasn't declared joinable: such a key gets its last value,
   untouched.
 - A key that occurs once keeps its value, whatever its rule.
 - A joinable key gets all of its values, joined from first to last by its own rule.
 - With `joined_by`, that's every text in order, with the separator between each and the next.
 
-No call in the table panics, unless a closure or a join of yours does, or memory runs out.
+No call in the table panics, unless a closure, a join or a form of yours does, or memory runs out.
 
 ### Where the proofs stop
 - The code is generic, and the proofs are checked with Text or Int keys and values. To rely on one
   for your own types, put a claim on your function that calls the package.
-- Closures and joins are stood in for by the ones in proved.stet, which can give any answer for Int
-  values. The claims about the value that `edit_nth` or a joining `put` leaves are there too.
+- Closures, joins and forms are stood in for by the ones in proved.stet, which can give any answer
+  for Ints. The claims about the value that `edit_nth` or a joining `put` leaves are there too.
 - A join of your own is proved to be given every value. Whether it keeps them is up to it.
 - `retain` is proved for a test that only looks at the field.
+- `header_form` is proved to be Stet's `lower_ascii`.
+- Once your program chooses a form for a type of key, your own claims have to allow for it in every
+  collection with that type, as by `is_exact()` or `matches(a, b)`.
 
 ### What's only tested
 - The messages of failures, `retain` with a closure that has state, and values that can't be copied.
 - That each call returns. The claims say what's true once it has.
 - The costs, apart from the limit on gaps. test/costs.stet checks that a call on one key isn't slowed
-  by the other fields, however many or long they are.
+  by the other fields, however many or long they are, with a form or without.
 
-tests/model.tests also runs generated edits on both the package and a plain list, and compares every
-read and collapse after each one.
+tests/model.tests also runs generated edits, under generated forms, on both the package and a plain
+list, and compares every read and collapse after each one. tests/matching.tests respells generated
+headers, and checks that no value, refusal or collapse changes.
