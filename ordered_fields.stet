@@ -353,6 +353,7 @@ fn places_of<K, V>(slots: [Field<K, V>?]) -> List<Size> {
 
   var places = List<Size>(), fields_before: Size = 0
   for at, slot in slots {
+    // Each earlier slot has its place, and the fields among them have been counted.
     invariant places.size == at and fields_before == live(slots[..at]).size
 
     places.push(fields_before)

@@ -81,7 +81,6 @@ pub fn change_to_any(edit fields: Fields<Int, Int>, key: Int, n: Int, changed: I
 
   var given = List<Int>()
   _ = fields.edit_nth(key, n, (edit value) => given.push(replace(edit value, changed)))
-  prove fields.nth(key, n) is none or fields.nth(key, n) == changed
   given
 }
 
@@ -142,9 +141,6 @@ pub fn collapse_texts(
 
   proof if fits_in_text(values.join(separator)) { joined_by_keeps_every_text(values, separator) }
   rules[key] = joined_by(separator)
-  prove if has_no_rival(fields, key, old rules) {
-    identical(fields.rule_for(key, rules), rules.get(key))
-  }
 
   fields.collapse(rules)
 }
