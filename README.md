@@ -158,6 +158,9 @@ No call in the table panics, unless a closure, a join or a form of yours does, o
 - `header_form` is proved to be Stet's `lower_ascii`.
 - Once your program chooses a form for a type of key, your own claims have to allow for it in every
   collection with that type, as by `is_exact()` or `matches(a, b)`.
+- A program inside this folder has to call `matched_by` and be proved with the whole project, since
+  the prover can't follow a stored function that only unused code makes. One that adds the package
+  with `stet add` has no such limit.
 
 ### What's only tested
 - The messages of failures, `retain` with a closure that has state, and values that can't be copied.
