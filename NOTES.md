@@ -1,9 +1,11 @@
 # Notes
 
 ## Open questions about the spec
-- **Is a key single if the very same spelling is declared twice?** Two rules that match one key make
-  it single. But `Rules` is a Map, so a second rule for the same spelling replaces the first before
-  any collection sees them, and today's programs rely on that. So only different spellings clash.
+- **Should collapsing in place respell a key as its standard form?** The ticket gives each field "that
+  entry's key", and a map's keys are standard forms. But turning "Host" into "host" would break rule
+  10. If a form would change its own result, it would break rules 11 and 12 too. So each field that's
+  left is spelled as its key's first occurrence was, as after `set`. That differs from the ticket only
+  where this spelling isn't already the standard form.
 
 ## Rules that must always hold
 Two keys match exactly when their standard forms are equal, and matching keys count as one key in
@@ -24,10 +26,16 @@ all of these. In a collection that was made without a choice of form, a key only
 10. A field keeps its spelling for as long as it's in the collection.
 11. My choice of form lasts through every edit, and a copy has it too. The form of a form is never
     used.
+12. After I collapse in place, no key repeats, and collapsing to a map gives me the map that I would
+    have got before.
+13. If collapsing in place fails, my collection is as it was.
 
 ## Other rules
 - A rule covers every key that matches the one it was declared for. If two or more rules match a key,
-  it's single, even if they agree.
+  it's single, even if they agree. But a second rule for the very same key, written identically,
+  replaces the first.
+- Collapsing in place leaves one field for each entry of the collapsed map, with its value and in its
+  order, or fails with the same repeats. The rules aren't remembered, so keys can repeat again.
 - A collapsed map, a refusal and an offending repeat name a key by its standard form. The list of
   keys spells each as its first remaining occurrence does.
 - Equality compares the fields as they're spelled, and ignores the choice of form.
