@@ -1,4 +1,4 @@
-// Turning the fields into an ordinary map.
+// Giving each key one value, in an ordinary map or in the collection itself.
 
 part of ordered_fields
 
@@ -173,6 +173,22 @@ pub fn Fields.collapse<K, V: Owned + Copy>(self, rules: Rules<K, V>) -> Map<K, V
   }
 
   map
+}
+
+// Leaves each key with one field, which has the value that `collapse` gives it, in that map's
+// order. The field is spelled as the key's first occurrence was. If `collapse` would fail, this
+// fails in the same way and changes nothing.
+pub fn Fields.collapse_in_place<K, V: Owned + Copy>(edit self, rules: Rules<K, V>)
+    fails Repeats<K> {
+  entries = @collapse(rules).into_list()
+
+  // The map's keys are standard forms. Adding those would lose the spellings, and would take the
+  // form of a form.
+  keys = @keys()
+  @slots = []
+  @index = Map()
+  @size = 0
+  for at, (_, value) in take entries { @add(keys[at], value) }
 }
 
 // Returns the value that a key collapses to, or none if its rule doesn't give it one.

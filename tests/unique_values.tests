@@ -1,4 +1,4 @@
-// Only `list` and `collapse` copy values. This stops compiling if another call starts to.
+// Only `list` and the two collapses copy values. This stops compiling if another call starts to.
 import ordered_fields { Duplicate, Fields, Rules }
 
 unique type Upload { bytes: Int }

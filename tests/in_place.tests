@@ -1,0 +1,120 @@
+// Collapsing a collection in place.
+import ordered_fields { Duplicate, Fields, Repeat, Repeats, Rules, header_form, joined_by }
+
+type Headers = Fields<Text, Text>
+
+const sent: List<(Text, Text)> = [
+  ("cookie", "a=1"),
+  ("agent", "old"),
+  ("host", "h"),
+  ("cookie", "b=2"),
+  ("via", "p"),
+  ("agent", "new"),
+]
+
+const collapsed: List<(Text, Text)> = [
+  ("cookie", "a=1; b=2"),
+  ("agent", "new"),
+  ("host", "h"),
+  ("via", "p"),
+]
+
+const rules = Rules<Text, Text>.of_pairs([
+  ("host", :single),
+  ("agent", :replaceable),
+  ("cookie", joined_by("; ")),
+])
+
+const no_rules = Rules<Text, Text>()
+
+fn pairs_of(fields: Headers) -> List<(Text, Text)> {
+  fields.iter().map(field => (copy field.key, copy field.value))
+}
+
+test "each key is left with one field, and collapsing again changes nothing" {
+  var headers = Headers.of(sent)
+  headers.collapse_in_place(rules)
+  expect headers.size == 4 and pairs_of(headers) == collapsed and headers == Headers.of(collapsed)
+
+  headers.collapse_in_place(each(rules, no_rules))
+  expect pairs_of(headers) == collapsed
+}
+
+test "keys can repeat again afterward" {
+  var headers = Headers.of(sent)
+  headers.collapse_in_place(rules)
+  headers.add("via", "q")
+  headers.add("cookie", "c=3")
+  expect pairs_of(headers) == collapsed + [("via", "q"), ("cookie", "c=3")]
+
+  expect headers.remove_nth("via", 0) == "p"
+  headers.collapse_in_place(rules)
+  expect pairs_of(headers)
+    == [("cookie", "a=1; b=2; c=3"), ("agent", "new"), ("host", "h"), ("via", "q")]
+}
+
+test "a failure names every offending repeat, and collapses no key" {
+  var headers = Headers.of(sent)
+  headers.add("via", "q")
+  headers.add("host", "h")
+  expect headers.collapse_in_place(rules) fails Repeats {
+    repeats: [
+      Repeat { key: "host", count: 2, is_single: true },
+      Repeat { key: "via", count: 2, is_single: false },
+    ],
+  }
+
+  expect pairs_of(headers) == sent + [("via", "q"), ("host", "h")]
+  expect headers.count("cookie") == 2 and headers.count("agent") == 2
+}
+
+test "a copy collapses in the order of its remaining fields, and the original is left alone" {
+  original = Headers.of(sent)
+  var headers = copy original
+  _ = headers.remove_nth("cookie", 0)
+  headers.collapse_in_place(rules)
+  expect pairs_of(headers) == [("agent", "new"), ("host", "h"), ("cookie", "b=2"), ("via", "p")]
+  expect pairs_of(original) == sent
+}
+
+test "an empty collection stays empty" {
+  var headers = Headers.new()
+  headers.collapse_in_place(rules)
+  expect headers.is_empty()
+}
+
+test "an empty value is joined like any other" {
+  var headers = Headers.of([("cookie", "a"), ("cookie", ""), ("cookie", "c")])
+  headers.collapse_in_place(rules)
+  expect pairs_of(headers) == [("cookie", "a; ; c")]
+}
+
+test "rules match in any spelling, and the choice of form lasts" {
+  capitals = Rules<Text, Text>.of_pairs(rules.map((key, rule) => (key.upper_ascii(), copy rule)))
+  var headers = Headers.matched_by(header_form, sent)
+  headers.collapse_in_place(capitals)
+  expect pairs_of(headers) == collapsed and headers.first("Cookie") == "a=1; b=2"
+  expect headers.put("Host", "g", capitals) fails Duplicate { key: "host" }
+}
+
+test "each field is spelled as its key's first occurrence was" {
+  var headers = Headers.matched_by(header_form, [
+    ("Cookie", "a=1"),
+    ("AGENT", "old"),
+    ("Host", "h"),
+    ("COOKIE", "b=2"),
+    ("Agent", "new"),
+  ])
+  headers.collapse_in_place(rules)
+  expect pairs_of(headers) == [("Cookie", "a=1; b=2"), ("AGENT", "new"), ("Host", "h")]
+}
+
+// The form of "x-x-a" is "x-a", whose own form is "a".
+fn without_x(name: Str) -> Text { name.trim_prefix("x-") }
+
+test "two keys aren't merged by the form of a form" {
+  var fields = Headers.matched_by(without_x, [("x-x-a", "1"), ("x-a", "2"), ("a", "3")])
+  fields.collapse_in_place(Rules<Text, Text>.of_pairs([("a", joined_by("+"))]))
+  expect pairs_of(fields) == [("x-x-a", "1"), ("x-a", "2+3")]
+  expect fields.collapse(no_rules).into_list() == [("x-a", "1"), ("a", "2+3")]
+}
