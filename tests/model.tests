@@ -22,6 +22,7 @@ type Step =
   | remove_nth(Name, Nth)
   | remove(Name)
   | drop_ending(Nth)
+  | collapse_in_place
 
 fn rules_for(policies: Policies) -> Rules<Name, Text> {
   var rules = Rules<Name, Text>()
@@ -100,6 +101,25 @@ fn put_in(edit model: Model, key: Name, value: Str, policies: Policies) -> Bool 
   true
 }
 
+// Returns the entries of the keys that collapse, and the repeats of those that offend.
+fn collapse_of(model: Model, policies: Policies) -> (List<(Name, Text)>, List<Repeat<Name>>) {
+  var entries = List<(Name, Text)>(), repeats = List<Repeat<Name>>()
+  for key in keys_of(model) {
+    values = values_of(model, key)
+    form = form_in(key, model.forms)
+    (policy, separator) = policy_of(model, key, policies)
+    if values.size == 1 or policy == :replaceable {
+      entries.push((form, values[values.size - 1]))
+    } else if policy == :joinable {
+      entries.push((form, values.join(separator)))
+    } else {
+      repeats.push(Repeat { key: form, count: values.size, is_single: policy == :single })
+    }
+  }
+
+  (entries, repeats)
+}
+
 // Takes a step in both, and compares what they return.
 fn take_step(
   edit fields: Fields<Name, Text>,
@@ -144,6 +164,18 @@ fn take_step(
       fields.retain(field => not field.value.ends_with("{digit}"))
       model.fields.retain(field => not field.value.ends_with("{digit}"))
     }
+    :collapse_in_place => {
+      (entries, repeats) = collapse_of(model, policies)
+      if repeats.is_empty() {
+        fields.collapse_in_place(rules_for(policies))
+        expect fields.collapse(Rules<Name, Text>()).into_list() == entries
+        keys = keys_of(model)
+        model.fields =
+          List.filled_by(keys.size, at => Field { key: keys[at], value: entries[at].1 })
+      } else {
+        expect fields.collapse_in_place(rules_for(policies)) fails Repeats { repeats }
+      }
+    }
   }
 }
 
@@ -163,20 +195,7 @@ fn expect_same_reads(fields: Fields<Name, Text>, model: Model) {
 }
 
 fn expect_same_collapse(fields: Fields<Name, Text>, model: Model, policies: Policies) {
-  var entries = List<(Name, Text)>(), repeats = List<Repeat<Name>>()
-  for key in keys_of(model) {
-    values = values_of(model, key)
-    form = form_in(key, model.forms)
-    (policy, separator) = policy_of(model, key, policies)
-    if values.size == 1 or policy == :replaceable {
-      entries.push((form, values[values.size - 1]))
-    } else if policy == :joinable {
-      entries.push((form, values.join(separator)))
-    } else {
-      repeats.push(Repeat { key: form, count: values.size, is_single: policy == :single })
-    }
-  }
-
+  (entries, repeats) = collapse_of(model, policies)
   if repeats.is_empty() {
     expect fields.collapse(rules_for(policies)).into_list() == entries
   } else {
