@@ -112,6 +112,12 @@ fn run_calls(key_count: Size) {
   })
 
   form = interleaved(keys)
+  timed("  collapse in place", () => {
+    form.collapse_in_place(rules) catch _ { return false }
+    form.size == key_count and form.first(keys[0])?.count(",") == repeats - 1
+  })
+
+  form = interleaved(keys)
   timed("  remove each key", () => keys.all(key => form.remove(key).size == repeats))
 }
 
@@ -188,10 +194,27 @@ fn run_many_rules(key_count: Size) {
     map = headers.collapse(rules) catch _ { return false }
     map.keys() == keys and map.all((_, value) => value == "later")
   })
+
+  timed("  collapse in place", () => {
+    headers.collapse_in_place(rules) catch _ { return false }
+    headers == Form.of(keys.map(key => (copy key, "later")))
+  })
+}
+
+fn run_replaceable_numbers(key_count: Size) {
+  Console.print("{total} numbers with {key_count} replaceable keys")
+  timed("  add, and collapse in place", () => {
+    var numbers = Fields<Int, Int>.new()
+    for n in 0..total { numbers.add(n % key_count, n) }
+    rules = Rules<Int, Int>.of_pairs(List.filled_by(key_count, key => (key, :replaceable)))
+    numbers.collapse_in_place(rules) catch _ { return false }
+    numbers == Fields<Int, Int>.of(List.filled_by(key_count, key => (key, total - key_count + key)))
+  })
 }
 
 fn main() {
   for key_count in [1, 1000, total] { run_calls(key_count) }
   run_spellings()
   run_many_rules(100_000)
+  run_replaceable_numbers(100_000)
 }
