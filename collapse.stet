@@ -180,7 +180,33 @@ pub fn Fields.collapse<K, V: Owned + Copy>(self, rules: Rules<K, V>) -> Map<K, V
 // fails in the same way and changes nothing.
 pub fn Fields.collapse_in_place<K, V: Owned + Copy>(edit self, rules: Rules<K, V>)
     fails Repeats<K> {
-  entries = @collapse(rules).into_list()
+  claim fails == any key: K { (old self).offends(key, rules) }
+  claim if fails { identical(self, old self) }
+  claim if fails Repeats { repeats } {
+    (old self).collapse(rules) fails Repeats { repeats: expected } and identical(repeats, expected)
+  }
+
+  // No key is lost, gained, moved or respelled, and none is left repeated.
+  claim identical(@key_order(), (old self).key_order())
+  claim if succeeds {
+    every key: K {
+      @values_of(key).size == min((old self).values_of(key).size, 1)
+    }
+  }
+
+  // The fields are those keys with the map's values, and a lookup finds what the map has.
+  claim if succeeds {
+    identical(@sequence().map(field => field.key), (old self).key_order())
+  }
+
+  claim if succeeds {
+    (old self).collapse(rules) returns map
+      and identical(@sequence().map(field => field.value), map.values())
+      and every key: K { identical(@values_of(key).first(), map.get(@form_of(key))) }
+  }
+
+  map = @collapse(rules)
+  spec wanted = map
 
   // The map's keys are standard forms. Adding those would lose the spellings, and would take the
   // form of a form.
@@ -188,7 +214,25 @@ pub fn Fields.collapse_in_place<K, V: Owned + Copy>(edit self, rules: Rules<K, V
   @slots = []
   @index = Map()
   @size = 0
-  for at, (_, value) in take entries { @add(keys[at], value) }
+  for at, (_, value) in take map.into_list() {
+    invariant identical(@sequence().map(field => field.key), keys[..at])
+    invariant identical(@key_order(), keys[..at])
+    invariant identical(@sequence().map(field => field.value), wanted.values()[..at])
+    invariant every key: K {
+      @values_of(key).size == if @forms_of(keys[..at]).has(@form_of(key)) { 1 } else { 0 }
+    }
+
+    invariant every key: K {
+      if @values_of(key).size > 0 {
+        identical(@values_of(key).first(), wanted.get(@form_of(key)))
+      }
+    }
+
+    prove not @forms_of(keys[..at]).has(@form_of(keys[at]))
+    prove identical(@forms_of(keys[..at + 1]), @forms_of(keys[..at]) + [@form_of(keys[at])])
+    proof new_key_added(@sequence(), @matching, Field { key: keys[at], value })
+    @add(keys[at], value)
+  }
 }
 
 // Returns the value that a key collapses to, or none if its rule doesn't give it one.

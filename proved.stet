@@ -119,6 +119,46 @@ pub fn collapse_by_any(fields: Fields<Int, Int>, rules: Rules<Int, Int>) -> Map<
   fields.collapse(rules) catch _ { return none }
 }
 
+pub fn collapse_in_place_by_any(edit fields: Fields<Int, Int>, rules: Rules<Int, Int>) {
+  claim never panics
+
+  fields.collapse_in_place(rules)
+}
+
+// After collapsing in place, any rules give the map that was there before, in the same order. That
+// holds even for a form that would change its own result.
+pub fn collapses_as_before(
+  edit fields: Fields<Int, Int>,
+  rules: Rules<Int, Int>,
+  later_rules: Rules<Int, Int>,
+) -> Bool {
+  claim result
+
+  before = fields.collapse(rules) catch _ { return true }
+  fields.collapse_in_place(rules) catch _ { return false }
+  after = fields.collapse(later_rules) catch _ { return false }
+  prove after.keys() == before.keys()
+  prove every key: Int {
+    after.get(fields.form_of(key)) == before.get(fields.form_of(key))
+  }
+
+  prove every form in before.keys() { after.get(form) == before.get(form) }
+  after == before and after.keys() == before.keys()
+}
+
+// A proxy that collapses in place never goes on to forward a name twice, however it was spelled.
+pub fn collapse_to_forward(edit fields: Headers, rules: Rules<Text, Text>) {
+  claim if succeeds {
+    every j in 0..fields.sequence().size {
+      every i in 0..j {
+        not fields.matches(fields.sequence()[i].key, fields.sequence()[j].key)
+      }
+    }
+  }
+
+  fields.collapse_in_place(rules)
+}
+
 // No rule that was declared for another spelling covers the key.
 pub spec fn has_no_rival(fields: Headers, key: Text, rules: Rules<Text, Text>) -> Bool {
   every declared, _ in rules { declared == key or not fields.matches(declared, key) }

@@ -134,3 +134,12 @@ proof fn others_have_same_values<K: Key + Owned, V>(
     others_have_same_values(fields[..fields.size - 1], matching, form, kept)
   }
 }
+
+proof fn new_key_added<K: Key + Owned, V>(
+  fields: [Field<K, V>],
+  matching: Matching<K>,
+  field: Field<K, V>,
+) {
+  require not matching.forms_of(keys_in(fields, matching)).has(matching.form_of(field.key))
+  claim identical(keys_in(fields + [field], matching), keys_in(fields, matching) + [field.key])
+}
