@@ -25,6 +25,13 @@ fn main() {
   for name, value in headers.collapse(rules) { Console.print("{name}: {value}") }
   // host: c
   // accept: text/html, */*
+
+  headers.collapse_in_place(rules)
+  headers.add("Via", "proxy")
+  for field in headers.iter() { Console.print("{field.key}: {field.value}") }
+  // Host: c
+  // Accept: text/html, */*
+  // Via: proxy
 }
 ```
 
@@ -38,22 +45,23 @@ equal. `header_form` lowers A to Z and changes nothing else. Your own can be for
 - Every call that names a key takes any matching spelling, and matching keys count as one key.
 - A field keeps the spelling that it was added with. `iter`, `list`, `occurrences` and `retain` show
   it, `==` compares it, and `keys()` spells each key as its first remaining occurrence does.
-- A collapsed map, `Duplicate` and `Repeats` name a key by its standard form.
+- A collapsed map, `Duplicate` and `Repeats` name a key by its standard form. But
+  `collapse_in_place` leaves each key spelled as its first occurrence was.
 - The form of a form is never used. If your function would change its own result, then a key from a
   collapsed map or a failure won't find its fields in the collection.
 - The choice lasts through every edit, and a copy has it too. `==` ignores it.
 
 ## Calls
 Keys can be of any type that a Map's can, if it can be copied and holds no borrow. Values can be of
-any type that holds no borrow and may be dropped. But `list` and `collapse` return copies, so they
-don't compile for values that can't be copied, such as a `unique type`. Read those with `iter`, or
-take them out with `remove`. `==` needs values that can be compared. A value that `put` refuses, or
-that `replace_nth` has no place for, is dropped.
+any type that holds no borrow and may be dropped. But `list`, `collapse` and `collapse_in_place` make
+copies, so they don't compile for values that can't be copied, such as a `unique type`. Read those
+with `iter`, or take them out with `remove`. `==` needs values that can be compared. A value that
+`put` refuses, or that `replace_nth` has no place for, is dropped.
 
 A key's occurrences are numbered from 0. In the costs, n is the number of fields and k the number
 with that key. With a form, r is the number of rules, and otherwise it's 0. An edit's cost is
 amortized. A call that names a key also takes the time to find its form and hash it, and a call that
-costs n or r may do that for every key. With a form, `collapse` copies the rules once.
+costs n or r may do that for every key. With a form, a collapse copies the rules once.
 
 | Call | What it does | Cost |
 |-|-|-|
@@ -73,10 +81,11 @@ costs n or r may do that for every key. With a form, `collapse` copies the rules
 | `retain(keep)` | Removes the fields that fail a test. | n |
 | `put(key, value, rules)` | Adds a field under its key's rule. | 1 + r, or k + r to replace |
 | `collapse(rules)` | Returns a Map in the order of `keys()`, or fails with every offending repeat. | n + r |
+| `collapse_in_place(rules)` | Leaves each key with one field, with that Map's value and in its order. Or it fails as `collapse` does, and changes nothing. | n + r |
 | `==` | Says whether two have the same fields in the same order. | n |
 
 test/large.stet times the main calls on a million fields, and on a million spellings of one key. Each
-took under half a second in all.
+took under half a second in all, except that collapsing a million different keys in place took one.
 
 - To remove many fields, use `retain`. A loop of `remove_nth` in the middle of one key's occurrences
   takes quadratic time.
@@ -85,9 +94,12 @@ took under half a second in all.
 - Like a Map, a collection keeps room for the most keys that it has had. `retain` frees that room.
 
 ## Rules
-`Rules` is a Map from keys to rules, which only `put` and `collapse` look at. A rule only matters
-when its key repeats. It covers every key that matches its own, so one for "Host" covers "HOST" among
-headers. If two or more rules match the same key, that key is single, whatever they say.
+`Rules` is a Map from keys to rules, which only `put`, `collapse` and `collapse_in_place` look at. A
+collection doesn't remember them, so its keys can repeat again after it's collapsed in place.
+
+A rule only matters when its key repeats. It covers every key that matches its own, so one for "Host"
+covers "HOST" among headers. If two or more rules match the same key, that key is single, whatever
+they say. But a second rule for the very same spelling replaces the first, as in any Map.
 
 | Rule | `put` of a key that's there | `collapse` of a repeated key |
 |-|-|-|
@@ -145,6 +157,14 @@ Matching keys count as one key in all of these.
 - A key that occurs once keeps its value, whatever its rule.
 - A joinable key gets all of its values, joined from first to last by its own rule.
 - With `joined_by`, that's every text in order, with the separator between each and the next.
+
+**Collapsing in place**
+- It fails exactly when `collapse` would, with the same repeats in the same order, and then changes
+  nothing.
+- Otherwise no key repeats. The fields are the keys that `keys()` gave, in that order and spelled
+  that way, each with the value that the map would have had.
+- Collapsing to a map afterward, under any rules, gives the map that you'd have got before, in the
+  same order.
 
 No call in the table panics, unless a closure, a join or a form of yours does, or memory runs out.
 
