@@ -116,14 +116,15 @@ A failure's message has the standard forms of the keys that were sent. `Log.line
 `Console.print` doesn't.
 
 ## What's proved
-Matching keys count as one key in all of these.
+Matching keys count as one key in all of these. Keys that don't match are separate, so in a collection
+from `new` or `of`, a rule for "host" does nothing about "HOST".
 
 **Matching**
-- `matched_by` uses the form that you gave it, taken once, and `new` and `of` match exactly. No edit
-  changes that.
+- With `matched_by`, two keys match when your function gives both the same standard form. With `new`
+  and `of`, they have to be equal. No edit changes that.
 - Any two matching spellings find the same values.
 - A key's rule is the one that was declared for a matching key, or single if there are several.
-- No spelling gets a repeat past a rule that its key is single, in `put` or in `collapse`.
+- If you declare a key single, `put` and `collapse` refuse a repeat of it in any matching spelling.
 
 **Reading**
 - `first`, `last`, `nth`, `all`, `occurrences`, `has`, `count`, `size`, `is_empty` and `list` give
@@ -134,7 +135,7 @@ Matching keys count as one key in all of these.
 
 **Editing**
 - `of`, `matched_by`, `add`, `replace_nth`, `remove_nth`, `remove` and `retain` make or change the
-  sequence exactly as the table says.
+  sequence exactly as the table of calls says.
 - A field is added as the caller spelled it, and no edit changes its spelling.
 - Setting a key replaces its first occurrence in place and removes the rest.
 - `edit_nth` calls its closure once with that occurrence's value, keeps what the closure leaves, and
@@ -145,15 +146,15 @@ Matching keys count as one key in all of these.
   standard form and changes nothing.
 - Otherwise `put` does what the table of rules says. A replaced value takes the key's first place. A
   joined one goes on to the last occurrence, which stays in its place, as the earlier ones do.
-- The gaps that removals leave never outnumber the fields.
+- A removed field leaves a gap in memory, but the gaps never outnumber the fields.
 
 **Collapsing**
 - It fails exactly when a key that's single or has no rule is repeated. It then lists the standard
   forms of those keys and no others, each once and in the order of `keys()`, with its count and
   whether it's single.
 - Otherwise the map has every key's standard form and no others, in the order of `keys()`.
-- It never joins the values of a key that wasn't declared joinable: such a key gets its last value,
-  untouched.
+- It never joins the values of a key that wasn't declared joinable. A replaceable key gets its last
+  value, untouched.
 - A key that occurs once keeps its value, whatever its rule.
 - A joinable key gets all of its values, joined from first to last by its own rule.
 - With `joined_by`, that's every text in order, with the separator between each and the next.
@@ -166,21 +167,17 @@ Matching keys count as one key in all of these.
 - Collapsing to a map afterward, under any rules, gives the map that you'd have got before, in the
   same order.
 
-No call in the table panics, unless a closure, a join or a form of yours does, or memory runs out.
+Nothing in the table of calls panics, unless a closure, a join or a form of yours does, or memory runs
+out.
 
 ### Where the proofs stop
 - The code is generic, and the proofs are checked with Text or Int keys and values. To rely on one
   for your own types, put a claim on your function that calls the package.
-- Closures, joins and forms are stood in for by the ones in proved.stet, which can give any answer
-  for Ints. The claims about the value that `edit_nth` or a joining `put` leaves are there too.
+- The proofs don't see your own closures, joins or forms. They use the stand-ins in proved.stet, which
+  work on Ints and can give any answer.
 - A join of your own is proved to be given every value. Whether it keeps them is up to it.
 - `retain` is proved for a test that only looks at the field.
 - `header_form` is proved to be Stet's `lower_ascii`.
-- Once your program chooses a form for a type of key, your own claims have to allow for it in every
-  collection with that type, as by `is_exact()` or `matches(a, b)`.
-- A program inside this folder has to call `matched_by` and be proved with the whole project, since
-  the prover can't follow a stored function that only unused code makes. One that adds the package
-  with `stet add` has no such limit.
 
 ### What's only tested
 - The messages of failures, `retain` with a closure that has state, and values that can't be copied.
@@ -191,3 +188,10 @@ No call in the table panics, unless a closure, a join or a form of yours does, o
 tests/model.tests also runs generated edits, under generated forms, on both the package and a plain
 list, and compares every read and collapse after each one. tests/matching.tests respells generated
 headers, and checks that no value, refusal or collapse changes.
+
+### If you write claims of your own
+- Once your program calls `matched_by`, the prover assumes that any collection with that type of key
+  may have a form. So say in your claim that the collection `is_exact()`, or use `matches(a, b)` to
+  compare keys.
+- To prove a program that's inside this package's folder, have it call `matched_by`, and prove the
+  whole project at once. A program that adds the package with `stet add` doesn't need to.
