@@ -37,3 +37,42 @@ README.md or NOTES.md gives each of these, so none counts as a bug, but each cou
    afresh for each field took 12 to 14 s.
 5. **With a form, each `put` of a repeat passes over every rule.** 20,000 of them under 10,000 rules
    took 2.4 s, against 1 ms with exact keys. Under 100 rules they took 39 ms.
+
+## 2027-01-06, at ef47364
+No bug found. This looked where the review above didn't, and that review's five points still stand.
+
+### What I tried
+All from separate programs that add the package with `stet add`.
+
+- 2 million edits beside a plain list, in waves that grow to thousands of fields and then shrink,
+  on four cores with one constant set of rules. A shorter run passed from Python too.
+- Values with a `cleanup`, through 20,000 random edits. Each was cleaned up exactly once, as it left
+  the collection or was refused.
+- `Frozen` values that several fields and copies share. A join changed none of the others, even in a
+  collapse in place that failed.
+- A separator that's changed after `joined_by`, a form that looks up aliases in another collection,
+  a join that collapses nested collections 1,000 deep, and values that are 64 KB arrays.
+- Names that are empty, a NUL, the Kelvin sign or a dotted İ, under `header_form` and `unicode.lower`.
+- Using a value from `first` after its key is removed, which doesn't compile.
+- README's example under `must not panic`. It's proved and released, and prints what README says.
+- Memory, which stayed at 14 MB over 5 million requests that were each refused and then collapsed.
+- Times: removals that keep moving a 1 MB key in the index, a 1 MB first spelling, reading and moving
+  8 MB values, adding and removing at sizes near powers of two, and 200,000 similar keys in each of
+  11 shapes. The slowest took 1.4 s.
+
+I didn't try a JavaScript or Wasm build.
+
+### For the owner to decide
+Each of these follows from README.md, so none counts as a bug, but each could hurt a user.
+
+1. **A collapsed map doesn't match spellings, though its collection does.** Among headers, with the
+   field Host: h and a rule for "Host", `first("Host")` gives h, but the map's `get("Host")` gives
+   none. So a check for a header can silently miss it. `map[key]` panics for that key from `keys()`.
+2. **`put` and `add` can collapse to different values.** Take n: 0, n: 8, and a join that averages.
+   After `add` of 16 it collapses to 10, and after `put` of 16 to 6, since `put` joins on to the last
+   occurrence. This takes a join whose grouping matters, so `joined_by` is safe.
+3. **Joins run even in a collapse that has to be refused.** Take host: 1, host: 2, n: 200, n: 200 as
+   u8 values, with "host" single and "n" added up. The join overflows and panics, so the caller never
+   gets `Repeats`.
+4. **A copy pays for keys that were removed.** With one field left of a million keys, 2,000 copies,
+   each given one more field, took 1.8 s. README says that the room is kept, but not that it slows a copy.
