@@ -1,9 +1,9 @@
-// Checks that a call on one key doesn't pay for the fields that it leaves alone. Each job takes a
-// tenth of a second or less, and is stopped if it uses a second of CPU time.
+// Checks that a call doesn't pay for the fields, rules or joins that it has no use for. Each job
+// takes a tenth of a second or less, and is stopped if it uses a second of CPU time.
 import random
 import tasks
 
-import ordered_fields { Fields, Rules, header_form, joined_by }
+import ordered_fields { Fields, Repeat, Rules, header_form, joined_by }
 
 type Form = Fields<Text, Text>
 
@@ -124,6 +124,21 @@ fn put_with_large_tables() -> Bool {
   form.all(7) == [100_000]
 }
 
+// This copies all that's been joined so far, so joining many values takes quadratic time.
+fn bracket(edit earlier: Text, later: Text) { earlier = "({earlier} {later})" }
+
+fn refuse_beside_a_slow_join() -> Bool {
+  slow = Rules<Text, Text>.of_pairs([("host", :single), ("n", :joinable(bracket))])
+  var form = Form.new(), refusals = List<List<Repeat<Text>>>()
+  for _ in 0..200_000 { form.add("n", "0123456789") }
+  for host in ["a", "b"] { form.add("host", host) }
+
+  _ = form.collapse(slow) catch e { refusals.push(e.repeats) }
+  form.collapse_in_place(slow) catch e { refusals.push(e.repeats) }
+  hosts = Repeat<Text> { key: "host", count: 2, is_single: true }
+  refusals == [[hosts], [hosts]]
+}
+
 fn main() {
   for choice in Choice.all {
     for bystanders in Bystanders.all {
@@ -141,5 +156,6 @@ fn main() {
 
   check_job("many rules with exact keys", () => use_many_rules_with_exact_keys())
   check_job("a form and a join with large tables", () => put_with_large_tables())
+  check_job("a refusal beside a slow join", () => refuse_beside_a_slow_join())
   check_job("setting keys that had many repeats", 4 << 20, () => set_each_key_after_many_repeats())
 }
