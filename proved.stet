@@ -116,11 +116,15 @@ pub fn collapse_by_any(fields: Fields<Int, Int>, rules: Rules<Int, Int>) -> Map<
     }
   }
 
+  // A refusal runs no join, so none can crash it or hold it up. Every join here is a `look_up`.
+  claim if result is none { look_up never called }
+
   fields.collapse(rules) catch _ { return none }
 }
 
 pub fn collapse_in_place_by_any(edit fields: Fields<Int, Int>, rules: Rules<Int, Int>) {
   claim never panics
+  claim if fails { look_up never called }
 
   fields.collapse_in_place(rules)
 }
@@ -188,6 +192,7 @@ pub fn collapse_texts(
 // `put` can't claim the joined value itself, since its V may not be copyable.
 pub fn put_by_any(edit fields: Fields<Int, Int>, key: Int, value: Int, rules: Rules<Int, Int>) {
   claim never panics
+  claim if fails { look_up never called }
   spec values = (old fields).values_of(key)
   claim if (old fields).rule_for(key, rules) is some(:joinable(join))
       and values.last() is some(last) {

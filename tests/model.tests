@@ -38,6 +38,18 @@ fn rules_for(policies: Policies) -> Rules<Name, Text> {
   rules
 }
 
+fn forbidden_join(edit _earlier: Text, _later: Text) { panic("a refusal ran a join") }
+
+// The same rules for a call that the model refuses, which mustn't run any of their joins.
+fn rules_for_refusal(policies: Policies) -> Rules<Name, Text> {
+  var rules = rules_for(policies)
+  for _, edit rule in rules {
+    if rule is :joinable(_) { rule = :joinable(forbidden_join) }
+  }
+
+  rules
+}
+
 fn form_in(key: Name, forms: Forms) -> Name { forms[Int(key)] }
 
 fn Model.matches(self, a: Name, b: Name) -> Bool { form_in(a, @forms) == form_in(b, @forms) }
@@ -137,7 +149,7 @@ fn take_step(
       fields.put(key, value, rules_for(policies))
     } else {
       form = form_in(key, model.forms)
-      expect fields.put(key, value, rules_for(policies)) fails Duplicate { key: form }
+      expect fields.put(key, value, rules_for_refusal(policies)) fails Duplicate { key: form }
     }
     :set(key) => {
       fields.set(key, value)
@@ -173,7 +185,7 @@ fn take_step(
         model.fields =
           List.filled_by(keys.size, at => Field { key: keys[at], value: entries[at].1 })
       } else {
-        expect fields.collapse_in_place(rules_for(policies)) fails Repeats { repeats }
+        expect fields.collapse_in_place(rules_for_refusal(policies)) fails Repeats { repeats }
       }
     }
   }
@@ -199,7 +211,7 @@ fn expect_same_collapse(fields: Fields<Name, Text>, model: Model, policies: Poli
   if repeats.is_empty() {
     expect fields.collapse(rules_for(policies)).into_list() == entries
   } else {
-    expect fields.collapse(rules_for(policies)) fails Repeats { repeats }
+    expect fields.collapse(rules_for_refusal(policies)) fails Repeats { repeats }
   }
 }
 
