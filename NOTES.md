@@ -29,6 +29,7 @@ all of these. In a collection that was made without a choice of form, a key only
 12. After I collapse in place, no key repeats, and collapsing to a map gives me the map that I would
     have got before.
 13. If collapsing in place fails, my collection is as it was.
+14. A collapse that's refused runs none of my joins, whether it's to a map or in place.
 
 ## Other rules
 - A rule covers every key that matches the one it was declared for. If two or more rules match a key,

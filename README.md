@@ -108,6 +108,9 @@ they say. But a second rule for the very same spelling replaces the first, as in
 | `joined_by(separator)` for text, or `:joinable(f)` | Joins the value on to the last occurrence. | Joins the values from first to last. |
 | No rule | Adds the field. | Fails with `Repeats`. |
 
+A collapse looks for offending repeats first, so one that fails runs none of your joins. In any other,
+a join that panics, as a sum does if it overflows, stops the program.
+
 `Repeats.repeats` gives each offending key, its count and whether it's single. Some keys have to
 repeat and can't be joined, such as Set-Cookie. Take their values out with `remove` before you
 collapse.
@@ -143,7 +146,7 @@ from `new` or `of`, a rule for "host" does nothing about "HOST".
 - Editing one key, with `put` too, leaves all other fields as they were, in the same relative order.
   So every other key has the values that it had.
 - `put` refuses a field exactly when its key is single and already there. It then names that key's
-  standard form and changes nothing.
+  standard form, changes nothing and runs no join.
 - Otherwise `put` does what the table of rules says. A replaced value takes the key's first place. A
   joined one goes on to the last occurrence, which stays in its place, as the earlier ones do.
 - A removed field leaves a gap in memory, but the gaps never outnumber the fields.
@@ -152,6 +155,7 @@ from `new` or `of`, a rule for "host" does nothing about "HOST".
 - It fails exactly when a key that's single or has no rule is repeated. It then lists the standard
   forms of those keys and no others, each once and in the order of `keys()`, with its count and
   whether it's single.
+- If it fails, it has run no join.
 - Otherwise the map has every key's standard form and no others, in the order of `keys()`.
 - It never joins the values of a key that wasn't declared joinable. A replaceable key gets its last
   value, untouched.
@@ -161,7 +165,7 @@ from `new` or `of`, a rule for "host" does nothing about "HOST".
 
 **Collapsing in place**
 - It fails exactly when `collapse` would, with the same repeats in the same order, and then changes
-  nothing.
+  nothing and runs no join.
 - Otherwise no key repeats. The fields are the keys that `keys()` gave, in that order and spelled
   that way, each with the value that the map would have had.
 - Collapsing to a map afterward, under any rules, gives the map that you'd have got before, in the

@@ -23,8 +23,8 @@ pub Repeats<K: Shown> is Shown {
 
 // Returns a map from each key's standard form to one value, in the order of their first
 // occurrences. A joinable key's values are joined from first to last, and a replaceable key gets
-// its last. If any other key is repeated, this fails with all such keys. The values are copied, so
-// V has to be copyable.
+// its last. If any other key is repeated, this fails with all such keys, and runs no join. The
+// values are copied, so V has to be copyable.
 pub fn Fields.collapse<K, V: Owned + Copy>(self, rules: Rules<K, V>) -> Map<K, V> fails Repeats<K> {
   claim fails == any key: K { @offends(key, rules) }
   claim if succeeds {
@@ -90,42 +90,27 @@ pub fn Fields.collapse<K, V: Owned + Copy>(self, rules: Rules<K, V>) -> Map<K, V
     }
   }
 
-  var map = Map<K, V>(), repeats = List<Repeat<K>>()
   chosen_rules = @rules_by_form(rules)
   by_form = chosen_rules else rules
+
+  // A join may panic or be slow, so every key is checked before any is joined.
+  repeats = @offending_repeats(rules, by_form)
+  if not repeats.is_empty() { fail Repeats { repeats } }
+
+  var map = Map<K, V>()
   keys = @keys()
   for at, key in keys {
     spec done = keys[..at]
 
-    invariant identical(map.keys(), @forms_of(done.filter(other => not @offends(other, rules))))
-    invariant identical(
-      repeats.map(repeat => repeat.key),
-      @forms_of(done.filter(other => @offends(other, rules))),
-    )
+    invariant identical(map.keys(), @forms_of(done))
     invariant every other: K {
-      map.has(@form_of(other))
-        == (@forms_of(done).has(@form_of(other)) and not @offends(other, rules))
+      map.has(@form_of(other)) == @forms_of(done).has(@form_of(other))
     }
 
     invariant every other: K {
       if map.has(@form_of(other)) {
         identical(map.get(@form_of(other)), collapsed(@values_of(other), @rule_for(other, rules)))
       }
-    }
-
-    invariant every other: K {
-      repeats.any(repeat => repeat.key == @form_of(other))
-        == (@forms_of(done).has(@form_of(other)) and @offends(other, rules))
-    }
-
-    invariant every repeat in repeats {
-      repeat.count == values_in(@sequence(), @matching, repeat.key).size
-        and repeat.is_single == (by_form.get(repeat.key) is some(:single))
-    }
-
-    invariant every repeat in repeats { @forms_of(done).has(repeat.key) }
-    invariant every j in 0..repeats.size {
-      every i in 0..j { repeats[i].key != repeats[j].key }
     }
 
     prove not @forms_of(done).has(@form_of(key))
@@ -139,31 +124,26 @@ pub fn Fields.collapse<K, V: Owned + Copy>(self, rules: Rules<K, V>) -> Map<K, V
 
     chosen = @chosen_form(key)
     form = chosen else key
-    if @one_value(key, form, by_form) is some(value) {
-      prove identical(some(value), collapsed(@values_of(key), by_form.get(form))) by {
-        unfold collapsed(@values_of(key), by_form.get(form)) 1
-      }
-
-      prove identical(by_form.get(form), @rule_for(key, rules))
-      prove identical(
-        collapsed(@values_of(key), by_form.get(form)),
-        collapsed(@values_of(key), @rule_for(key, rules)),
-      )
-      prove identical(some(value), collapsed(@values_of(key), @rule_for(key, rules)))
-      prove every other: K {
-        if @matches(other, key) {
-          identical(some(value), collapsed(@values_of(other), @rule_for(other, rules)))
-        }
-      }
-
-      map[form] = value
-    } else {
-      is_single = by_form.get(form) is some(:single)
-      repeats.push(Repeat { key: form, count: @count(key), is_single })
+    value = @one_value(key, form, by_form) else panic("a listed key has a value")
+    prove identical(some(value), collapsed(@values_of(key), by_form.get(form))) by {
+      unfold collapsed(@values_of(key), by_form.get(form)) 1
     }
+
+    prove identical(by_form.get(form), @rule_for(key, rules))
+    prove identical(
+      collapsed(@values_of(key), by_form.get(form)),
+      collapsed(@values_of(key), @rule_for(key, rules)),
+    )
+    prove identical(some(value), collapsed(@values_of(key), @rule_for(key, rules)))
+    prove every other: K {
+      if @matches(other, key) {
+        identical(some(value), collapsed(@values_of(other), @rule_for(other, rules)))
+      }
+    }
+
+    map[form] = value
   }
 
-  if not repeats.is_empty() { fail Repeats { repeats } }
   prove every key: K { map.has(@form_of(key)) == (@values_of(key).size > 0) }
   prove every key: K {
     identical(map.get(@form_of(key)), collapsed(@values_of(key), @rule_for(key, rules)))
@@ -235,35 +215,102 @@ pub fn Fields.collapse_in_place<K, V: Owned + Copy>(edit self, rules: Rules<K, V
   }
 }
 
-// Returns the value that a key collapses to, or none if its rule doesn't give it one.
+// Returns the repeats that stop a collapse. `by_form` has the rules under their standard forms.
+fn Fields.offending_repeats(self, rules: Rules<K, V>, by_form: Rules<K, V>) -> List<Repeat<K>> {
+  proved require every form: K {
+    identical(by_form.get(form), rule_in(rules, @matching, form))
+  }
+
+  claim result.is_empty() == every key: K { not @offends(key, rules) }
+  claim every key: K {
+    @offends(key, rules) == result.any(repeat => repeat.key == @form_of(key))
+  }
+
+  claim identical(
+    result.map(repeat => repeat.key),
+    @forms_of(@key_order().filter(key => @offends(key, rules))),
+  )
+  claim every j in 0..result.size {
+    every i in 0..j { result[i].key != result[j].key }
+  }
+
+  claim every repeat in result {
+    repeat.count == values_in(@sequence(), @matching, repeat.key).size
+      and repeat.is_single == (by_form.get(repeat.key) is some(:single))
+  }
+
+  prove every key: K {
+    indexed_slots(@index, @form_of(key)).size == @values_of(key).size
+  } by {
+    values_are_in_slots(@slots, @matching, @form_of(key))
+  }
+
+  // The index isn't in order, but it's much the quickest way to see that nothing offends.
+  var repeats = List<Repeat<K>>()
+  if not @index.any((form, positions) => is_offending(form, positions.size, by_form)) {
+    prove every key: K { not @offends(key, rules) }
+    return repeats
+  }
+
+  keys = @keys()
+  for at, key in keys {
+    spec done = keys[..at]
+
+    invariant identical(
+      repeats.map(repeat => repeat.key),
+      @forms_of(done.filter(other => @offends(other, rules))),
+    )
+    invariant every other: K {
+      repeats.any(repeat => repeat.key == @form_of(other))
+        == (@forms_of(done).has(@form_of(other)) and @offends(other, rules))
+    }
+
+    invariant every repeat in repeats {
+      repeat.count == values_in(@sequence(), @matching, repeat.key).size
+        and repeat.is_single == (by_form.get(repeat.key) is some(:single))
+    }
+
+    invariant every repeat in repeats { @forms_of(done).has(repeat.key) }
+    invariant every j in 0..repeats.size {
+      every i in 0..j { repeats[i].key != repeats[j].key }
+    }
+
+    prove not @forms_of(done).has(@form_of(key))
+    prove identical(@forms_of(keys[..at + 1]), @forms_of(done) + [@form_of(key)])
+    chosen = @chosen_form(key)
+    form = chosen else key
+    count = @count(key)
+    if is_offending(form, count, by_form) {
+      repeats.push(Repeat { key: form, count, is_single: by_form.get(form) is some(:single) })
+    }
+  }
+
+  repeats
+}
+
+fn is_offending<K: Key, V>(form: K, count: Size, by_form: Rules<K, V>) -> Bool {
+  count > 1 and by_form.get(form) is none | some(:single)
+}
+
+// Returns the value that a key collapses to, if it doesn't offend. It's none if the key is absent.
 fn Fields.one_value<K, V: Owned + Copy>(self, key: K, form: K, by_form: Rules<K, V>) -> V? {
-  claim (result is none)
-    == (@values_of(key).size == 0
-      or (@values_of(key).size > 1 and by_form.get(form) is none | some(:single)))
-  claim result is none
-    or by_form.get(form) is some(:joinable(_))
-    or identical(result, @values_of(key).last())
+  claim (result is none) == (@values_of(key).size == 0)
+  claim by_form.get(form) is some(:joinable(_)) or identical(result, @values_of(key).last())
   claim if by_form.get(form) is some(:joinable(join)) {
     identical(result, all_joined(@values_of(key), join))
   }
 
-  count = @count(key)
-  if count <= 1 { return try @first(key) }
+  if @count(key) <= 1 { return try @first(key) }
+  some(:joinable(join)) = by_form.get(form) else return try @last(key)
 
-  match by_form.get(form) {
-    none | some(:single) => none
-    some(:replaceable) => try @last(key)
-    some(:joinable(join)) => {
-      values = @all(key)
-      var joined: V = values[0]
-      for at, value in values[1..] {
-        // What's been built so far is the join of every value before this one.
-        invariant identical(some(joined), all_joined(@values_of(key)[..at + 1], join))
+  values = @all(key)
+  var joined: V = values[0]
+  for at, value in values[1..] {
+    // What's been built so far is the join of every value before this one.
+    invariant identical(some(joined), all_joined(@values_of(key)[..at + 1], join))
 
-        join(edit joined, value)
-      }
-
-      joined
-    }
+    join(edit joined, value)
   }
+
+  joined
 }
