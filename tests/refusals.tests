@@ -2,7 +2,7 @@
 import sim
 import tasks
 
-import ordered_fields { Fields, Repeat, Repeats, Rules }
+import ordered_fields { Duplicate, Fields, Repeat, Repeats, Rule, Rules, header_form, joined_by }
 
 fn expect_refused<V: Owned + Copy + Equal>(
   fields: Fields<Text, V>,
@@ -51,4 +51,86 @@ test "a join that overflows panics when no repeat offends" {
     var numbers = Numbers.of([("host", 1), ("n", 200), ("n", 200)])
     if is_in_place { numbers.collapse_in_place(sums) } else { _ = numbers.collapse(sums) }
   }) fails tasks.StopReport { reason: :panic, .. }
+}
+
+type Headers = Fields<Text, Text>
+type HeaderRules = Rules<Text, Text>
+
+fn two_cookies() -> Headers {
+  Headers.matched_by(header_form, [("Cookie", "a"), ("Cookie", "b")])
+}
+
+// Returns the failure that both collapses give.
+fn repeats_of(headers: Headers, rules: HeaderRules) -> Repeats<Text> {
+  _ = headers.collapse(rules) catch e {
+    expect_refused(headers, rules, e.repeats)
+    return e
+  }
+
+  panic("the collapse wasn't refused")
+}
+
+fn third_cookie_refusal(rules: HeaderRules) -> Duplicate<Text> {
+  var headers = two_cookies()
+  headers.put("COOKIE", "c", rules) catch e {
+    expect headers == two_cookies()
+    return e
+  }
+
+  panic("the field wasn't refused")
+}
+
+test "a key with two rules that agree is refused for that, and isn't called single" {
+  rules = HeaderRules.of_pairs([("Cookie", joined_by(";")), ("cookie", joined_by(";"))])
+  refusal = repeats_of(two_cookies(), rules)
+  expect "{refusal}" == "cookie occurs 2 times, but has more than one rule"
+  expect not refusal.repeats[0].is_single
+
+  duplicate = third_cookie_refusal(rules)
+  expect "{duplicate}" == "cookie has more than one rule, so may occur only once"
+
+  one_cookie = Headers.matched_by(header_form, [("Cookie", "a")])
+  expect one_cookie.collapse(rules).into_list() == [("cookie", "a")]
+}
+
+test "a key is called single if any of its rules says so, in any order" {
+  var left: List<(Text, Rule<Text>)> = [
+    ("Cookie", joined_by(";")),
+    ("COOKIE", :replaceable),
+    ("cookie", :single),
+  ]
+  rules = HeaderRules.of_pairs([left.remove(each(0..3)), left.remove(each(0..2)), left.remove(0)])
+  refusal = repeats_of(two_cookies(), rules)
+  expect "{refusal}" == "cookie occurs 2 times, but is single"
+  expect refusal.repeats[0].is_single
+  expect "{third_cookie_refusal(rules)}" == "cookie may occur only once"
+}
+
+test "each offending repeat has its own reason" {
+  rules =
+    HeaderRules.of_pairs([("host", :single), ("Accept", joined_by(", ")), ("accept", :replaceable)])
+  headers = Headers.matched_by(header_form, [
+    ("Via", "1"),
+    ("Accept", "x"),
+    ("Host", "a"),
+    ("accept", "y"),
+    ("HOST", "b"),
+    ("via", "2"),
+    ("ACCEPT", "z"),
+  ])
+  expect "{repeats_of(headers, rules)}"
+    == "via occurs 2 times, but has no rule; accept occurs 3 times, but has more than one rule; "
+      + "host occurs 2 times, but is single"
+}
+
+test "a single rule that was replaced is no longer a reason" {
+  var rules = HeaderRules.of_pairs([("cookie", :single)])
+  rules["cookie"] = joined_by(";")
+  expect two_cookies().collapse(rules).into_list() == [("cookie", "a;b")]
+
+  rules["Cookie"] = :replaceable
+  expect "{repeats_of(two_cookies(), rules)}" == "cookie occurs 2 times, but has more than one rule"
+
+  exact = Headers.of([("Cookie", "a"), ("Cookie", "b")])
+  expect exact.collapse(rules).into_list() == [("Cookie", "b")]
 }
