@@ -84,7 +84,7 @@ pub fn Fields.collapse<K, V: Owned + Copy>(self, rules: Rules<K, V>) -> Map<K, V
       every key: K {
         if repeat.key == @form_of(key) {
           repeat.count == @values_of(key).size
-            and repeat.is_single == (@rule_for(key, rules) is some(:single))
+            and repeat.is_single == @is_declared_single(key, rules)
         }
       }
     }

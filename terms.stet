@@ -66,14 +66,20 @@ pub spec fn Fields.differs_only_at(self, key: K, other: Fields<K, V>) -> Bool {
   @matches_like(other) and identical(ours, theirs)
 }
 
-// The rule that was declared for a matching key, or single if there are several.
+// The rule that a key is held to. That's the one that was declared for a matching key, or single if
+// there are several. For what the rules themselves say, see `is_declared_single`.
 pub spec fn Fields.rule_for(self, key: K, rules: Rules<K, V>) -> Rule<V>? {
   claim @matching.is_chosen() or identical(result, rules.get(key))
 
   rule_in(rules, @matching, @form_of(key))
 }
 
-// The key is repeated, and is single or has no rule.
+// One of the rules that cover the key says single.
+pub spec fn Fields.is_declared_single(self, key: K, rules: Rules<K, V>) -> Bool {
+  single_in(rules, @matching, @form_of(key))
+}
+
+// The key is repeated, and is single, has no rule or has more than one.
 pub spec fn Fields.offends(self, key: K, rules: Rules<K, V>) -> Bool {
   @values_of(key).size > 1 and @rule_for(key, rules) is none | some(:single)
 }
@@ -164,6 +170,14 @@ spec fn places_in<K: Key + Owned, V>(
   last = fields.size - 1
   places_in(fields[..last], matching, form)
     + if matching.form_of(fields[last].key) == form { [last] } else { [] }
+}
+
+spec fn single_in<K: Key + Copy + Owned, V>(
+  rules: Rules<K, V>,
+  matching: Matching<K>,
+  form: K,
+) -> Bool {
+  any declared, rule in rules { rule is :single and matching.form_of(declared) == form }
 }
 
 spec fn rule_in<K: Key + Copy + Owned, V>(

@@ -82,7 +82,7 @@ fn keys_of(model: Model) -> List<Name> {
   keys
 }
 
-// Returns a key's policy, and the separator that joins it.
+// Returns the policy that a key is held to, and the separator that joins it.
 fn policy_of(model: Model, key: Name, policies: Policies) -> (Policy, Text) {
   covering =
     Name.all.filter(name => policies[Int(name)] != :undeclared and model.matches(name, key))
@@ -91,6 +91,10 @@ fn policy_of(model: Model, key: Name, policies: Policies) -> (Policy, Text) {
     [name] => (policies[Int(name)], "<{name}>")
     else => (:single, "")
   }
+}
+
+fn is_single_in(model: Model, key: Name, policies: Policies) -> Bool {
+  Name.all.any(name => policies[Int(name)] == :single and model.matches(name, key))
 }
 
 fn set_in(edit model: Model, key: Name, value: Str) {
@@ -125,7 +129,8 @@ fn collapse_of(model: Model, policies: Policies) -> (List<(Name, Text)>, List<Re
     } else if policy == :joinable {
       entries.push((form, values.join(separator)))
     } else {
-      repeats.push(Repeat { key: form, count: values.size, is_single: policy == :single })
+      is_single = is_single_in(model, key, policies)
+      repeats.push(Repeat { key: form, count: values.size, is_single })
     }
   }
 
