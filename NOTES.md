@@ -30,11 +30,12 @@ all of these. In a collection that was made without a choice of form, a key only
     have got before.
 13. If collapsing in place fails, my collection is as it was.
 14. A collapse that's refused runs none of my joins, whether it's to a map or in place.
+15. A failure calls a key single exactly when one of the rules that cover it says single.
 
 ## Other rules
 - A rule covers every key that matches the one it was declared for. If two or more rules match a key,
-  it's single, even if they agree. But a second rule for the very same key, written identically,
-  replaces the first.
+  it may not repeat, even if they agree. But a second rule for the very same key, written
+  identically, replaces the first.
 - Collapsing in place leaves one field for each entry of the collapsed map, with its value and in its
   order, or fails with the same repeats. The rules aren't remembered, so keys can repeat again.
 - A collapsed map, a refusal and an offending repeat name a key by its standard form. The list of

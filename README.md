@@ -98,8 +98,9 @@ took under half a second in all, except that collapsing a million different keys
 collection doesn't remember them, so its keys can repeat again after it's collapsed in place.
 
 A rule only matters when its key repeats. It covers every key that matches its own, so one for "Host"
-covers "HOST" among headers. If two or more rules match the same key, that key is single, whatever
-they say. But a second rule for the very same spelling replaces the first, as in any Map.
+covers "HOST" among headers. If two or more rules match the same key, that key may not repeat, even if
+they agree. It's single if any of them says so, and otherwise it's *ambiguous*. But a second rule for
+the very same spelling replaces the first, as in any Map.
 
 | Rule | `put` of a key that's there | `collapse` of a repeated key |
 |-|-|-|
@@ -107,13 +108,22 @@ they say. But a second rule for the very same spelling replaces the first, as in
 | `:replaceable` | Does what `set` does. | Takes the last value. |
 | `joined_by(separator)` for text, or `:joinable(f)` | Joins the value on to the last occurrence. | Joins the values from first to last. |
 | No rule | Adds the field. | Fails with `Repeats`. |
+| More than one rule | Fails with `Duplicate`. | Fails with `Repeats`. |
 
 A collapse looks for offending repeats first, so one that fails runs none of your joins. In any other,
 a join that panics, as a sum does if it overflows, stops the program.
 
-`Repeats.repeats` gives each offending key, its count and whether it's single. Some keys have to
-repeat and can't be joined, such as Set-Cookie. Take their values out with `remove` before you
-collapse.
+`Repeats.repeats` gives each offending key, its count and the reason. `Duplicate` gives the refused
+key, which is single unless the failure says `is_ambiguous`.
+
+| Reason | An offending repeat reads | A refused field reads |
+|-|-|-|
+| `is_single` | host occurs 2 times, but is single | host may occur only once |
+| `is_ambiguous` | cookie occurs 2 times, but has more than one rule | cookie has more than one rule, so may occur only once |
+| Neither | via occurs 2 times, but has no rule | It isn't refused. |
+
+Some keys have to repeat and can't be joined, such as Set-Cookie. Take their values out with `remove`
+before you collapse.
 
 A failure's message has the standard forms of the keys that were sent. `Log.line` escapes them, and
 `Console.print` doesn't.
@@ -126,8 +136,11 @@ from `new` or `of`, a rule for "host" does nothing about "HOST".
 - With `matched_by`, two keys match when your function gives both the same standard form. With `new`
   and `of`, they have to be equal. No edit changes that.
 - Any two matching spellings find the same values.
-- A key's rule is the one that was declared for a matching key, or single if there are several.
+- A key's rule is the one that was declared for a matching key. If there are several, the key may
+  not repeat.
 - If you declare a key single, `put` and `collapse` refuse a repeat of it in any matching spelling.
+- A failure marks a key as single exactly when a rule that covers it says single, and as ambiguous
+  exactly when several cover it and none says single. Putting that into words is only tested.
 
 **Reading**
 - `first`, `last`, `nth`, `all`, `occurrences`, `has`, `count`, `size`, `is_empty` and `list` give
@@ -145,16 +158,16 @@ from `new` or `of`, a rule for "host" does nothing about "HOST".
   changes nothing else.
 - Editing one key, with `put` too, leaves all other fields as they were, in the same relative order.
   So every other key has the values that it had.
-- `put` refuses a field exactly when its key is single and already there. It then names that key's
-  standard form, changes nothing and runs no join.
+- `put` refuses a field exactly when its key is already there, and is single or has more than one
+  rule. It then names that key's standard form, changes nothing and runs no join.
 - Otherwise `put` does what the table of rules says. A replaced value takes the key's first place. A
   joined one goes on to the last occurrence, which stays in its place, as the earlier ones do.
 - A removed field leaves a gap in memory, but the gaps never outnumber the fields.
 
 **Collapsing**
-- It fails exactly when a key that's single or has no rule is repeated. It then lists the standard
-  forms of those keys and no others, each once and in the order of `keys()`, with its count and
-  whether it's single.
+- It fails exactly when a repeated key is single, has no rule or has more than one. It then lists
+  the standard forms of those keys and no others, each once and in the order of `keys()`, with its
+  count and its reason.
 - If it fails, it has run no join.
 - Otherwise the map has every key's standard form and no others, in the order of `keys()`.
 - It never joins the values of a key that wasn't declared joinable. A replaceable key gets its last
@@ -197,5 +210,7 @@ headers, and checks that no value, refusal or collapse changes.
 - Once your program calls `matched_by`, the prover assumes that any collection with that type of key
   may have a form. So say in your claim that the collection `is_exact()`, or use `matches(a, b)` to
   compare keys.
+- `rule_for` gives `:single` for an ambiguous key too, since its repeats are refused in the same way.
+  To tell the two apart, use `is_declared_single` or `is_ambiguous`.
 - To prove a program that's inside this package's folder, have it call `matched_by`, and prove the
   whole project at once. A program that adds the package with `stet add` doesn't need to.

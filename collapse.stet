@@ -2,9 +2,17 @@
 
 part of ordered_fields
 
-// The standard form of a key that occurs more than once, and can't be given one value. If it isn't
-// single, then it has no rule, which may be the caller's oversight and not the sender's.
-pub data Repeat<K> { key: K, count: Size, is_single: Bool }
+// The standard form of a key that occurs more than once, and can't be given one value. If it's
+// neither single nor ambiguous, then it has no rule. Unless it's single, the oversight may be the
+// caller's and not the sender's.
+pub data Repeat<K> {
+  key: K,
+  count: Size,
+  // One of the rules that cover the key says single.
+  is_single: Bool,
+  // More than one rule covers the key, and none of them says single.
+  is_ambiguous: Bool = false,
+}
 
 // Every repeat that stopped a collapse, in the order of their keys' first occurrences.
 pub data Repeats<K> { repeats: List<Repeat<K>> }
@@ -14,7 +22,14 @@ pub Repeats<K: Shown> is Shown {
   fn text(self) -> Text {
     @repeats
       .map(repeat => {
-        reason = if repeat.is_single { "is single" } else { "has no rule" }
+        reason = if repeat.is_single {
+          "is single"
+        } else if repeat.is_ambiguous {
+          "has more than one rule"
+        } else {
+          "has no rule"
+        }
+
         "{repeat.key} occurs {repeat.count} times, but {reason}"
       })
       .join("; ")
@@ -85,6 +100,7 @@ pub fn Fields.collapse<K, V: Owned + Copy>(self, rules: Rules<K, V>) -> Map<K, V
         if repeat.key == @form_of(key) {
           repeat.count == @values_of(key).size
             and repeat.is_single == @is_declared_single(key, rules)
+            and repeat.is_ambiguous == @is_ambiguous(key, rules)
         }
       }
     }
@@ -236,7 +252,8 @@ fn Fields.offending_repeats(self, rules: Rules<K, V>, by_form: Rules<K, V>) -> L
 
   claim every repeat in result {
     repeat.count == values_in(@sequence(), @matching, repeat.key).size
-      and repeat.is_single == (by_form.get(repeat.key) is some(:single))
+      and repeat.is_single == single_in(rules, @matching, repeat.key)
+      and repeat.is_ambiguous == (by_form.has(repeat.key) and not repeat.is_single)
   }
 
   prove every key: K {
@@ -252,6 +269,8 @@ fn Fields.offending_repeats(self, rules: Rules<K, V>, by_form: Rules<K, V>) -> L
     return repeats
   }
 
+  chosen_singles = @single_rules_by_form(rules)
+  singles = chosen_singles else rules
   keys = @keys()
   for at, key in keys {
     spec done = keys[..at]
@@ -267,7 +286,8 @@ fn Fields.offending_repeats(self, rules: Rules<K, V>, by_form: Rules<K, V>) -> L
 
     invariant every repeat in repeats {
       repeat.count == values_in(@sequence(), @matching, repeat.key).size
-        and repeat.is_single == (by_form.get(repeat.key) is some(:single))
+        and repeat.is_single == single_in(rules, @matching, repeat.key)
+        and repeat.is_ambiguous == (by_form.has(repeat.key) and not repeat.is_single)
     }
 
     invariant every repeat in repeats { @forms_of(done).has(repeat.key) }
@@ -281,7 +301,9 @@ fn Fields.offending_repeats(self, rules: Rules<K, V>, by_form: Rules<K, V>) -> L
     form = chosen else key
     count = @count(key)
     if is_offending(form, count, by_form) {
-      repeats.push(Repeat { key: form, count, is_single: by_form.get(form) is some(:single) })
+      is_single = singles.get(form) is some(:single)
+      is_ambiguous = not is_single and by_form.has(form)
+      repeats.push(Repeat { key: form, count, is_single, is_ambiguous })
     }
   }
 

@@ -146,7 +146,11 @@ test "put adds a new key at the end, whatever its rule" {
 
 test "put refuses a single key's repeat, even with the same value, and changes nothing" {
   var fields = parsed("host=a x=1")
-  expect fields.put("host", each("a", "b"), rules) fails Duplicate { key: "host" }
+  expect fields.put("host", each("a", "b"), rules) fails Duplicate {
+    key: "host",
+    is_ambiguous: false,
+  }
+
   expect written(fields) == "host=a x=1"
   expect "{Duplicate<Text> { key: "host" }}" == "host may occur only once"
 }
@@ -202,8 +206,8 @@ test "collapsing lists every offending repeat, and no others" {
   fields = parsed("other=1 accept=a length=5 host=h accept=b length=5 other=2 other=3")
   expect fields.collapse(rules) fails Repeats {
     repeats: [
-      Repeat { key: "other", count: 3, is_single: false },
-      Repeat { key: "length", count: 2, is_single: true },
+      Repeat { key: "other", count: 3, is_single: false, is_ambiguous: false },
+      Repeat { key: "length", count: 2, is_single: true, is_ambiguous: false },
     ],
   }
 }

@@ -12,7 +12,7 @@ pub type Rule<V> =
 
 // Rules are kept apart from the fields, so that one set of them serves every message. A key that
 // has no rule may repeat, and its values are never joined or dropped. A rule covers every key that
-// matches its own, and a key that two rules cover is single.
+// matches its own, and a key that two rules cover may not repeat, whatever they say.
 pub type Rules<K: Key, V> = Map<K, Rule<V>>
 
 // Returns the rule that joins texts with a separator between them, such as ", ".
@@ -41,15 +41,26 @@ fn append_text(edit joined: Text, later: Text, separator: Str) {
   joined.add(later)
 }
 
-// `put` was given a single key that's already there. This has its standard form.
-pub data Duplicate<K> { key: K }
-
-pub Duplicate<K: Shown> is Shown {
-  fn text(self) -> Text { "{@key} may occur only once" }
+// `put` was given a key that's already there, and may not repeat. This has its standard form.
+pub data Duplicate<K> {
+  key: K,
+  // More than one rule covers the key, and none of them says single. Otherwise the key is single.
+  is_ambiguous: Bool = false,
 }
 
-// Adds a field under its key's rule. If the key is already there, a single key is refused, a
-// replaceable one is `set`, and a joinable one has the value joined on to its last occurrence.
+pub Duplicate<K: Shown> is Shown {
+  fn text(self) -> Text {
+    if @is_ambiguous {
+      "{@key} has more than one rule, so may occur only once"
+    } else {
+      "{@key} may occur only once"
+    }
+  }
+}
+
+// Adds a field under its key's rule. If the key is already there, a replaceable one is `set`, a
+// joinable one has the value joined on to its last occurrence, and one that's single or has more
+// than one rule is refused.
 pub fn Fields.put(edit self, take key: K, take value: V, rules: Rules<K, V>) fails Duplicate<K> {
   spec fields = (old self).sequence()
   spec field = Field { key: old key, value: old value }
@@ -58,7 +69,12 @@ pub fn Fields.put(edit self, take key: K, take value: V, rules: Rules<K, V>) fai
   spec rule = (old self).rule_for(old key, rules)
   claim fails == (values.size > 0 and rule is some(:single))
   claim if fails { identical(self, old self) }
-  claim if fails Duplicate { key: refused } { refused == @form_of(old key) }
+  claim if fails Duplicate { key: refused, is_ambiguous } {
+    refused == @form_of(old key)
+      and is_ambiguous == @is_ambiguous(old key, rules)
+      and is_ambiguous != @is_declared_single(old key, rules)
+  }
+
   claim if values.size == 0 or rule is none { identical(@sequence(), fields + [field]) }
 
   claim if rule is some(:replaceable) { identical(@values_of(old key), [old value]) }
@@ -92,7 +108,10 @@ pub fn Fields.put(edit self, take key: K, take value: V, rules: Rules<K, V>) fai
 
   match @find_rule(key, rules, if_several: :single) {
     none => @add(key, value)
-    some(:single) => fail Duplicate { key: @chosen_form(key) else key }
+    some(:single) => fail Duplicate {
+      key: @chosen_form(key) else key,
+      is_ambiguous: not @has_single_rule(key, rules),
+    }
     some(:replaceable) => @set(key, value)
     some(:joinable(join)) => _ = @edit_nth(key, count - 1, (edit last) => join(edit last, value))
   }
@@ -120,8 +139,18 @@ fn Fields.find_rule(self, key: K, rules: Rules<K, V>, if_several: Rule<V>) -> re
   found
 }
 
-// Returns the rules under their keys' standard forms, so that a collapse passes over them only
-// once. If no form was chosen they're that already, and this returns none.
+// Says whether a key was declared single, and isn't just held to that for having several rules.
+fn Fields.has_single_rule(self, key: K, rules: Rules<K, V>) -> Bool {
+  claim result == @is_declared_single(key, rules)
+
+  if not @matching.is_chosen() { return rules.get(key) is some(:single) }
+  form = @chosen_form(key) else key
+  rules.any((declared, rule) => rule is :single and (@chosen_form(declared) else declared) == form)
+}
+
+// Returns the rules under their keys' standard forms, so that a collapse needn't pass over them for
+// each key. A key with several is held to `:single`. If no form was chosen, the rules will do as
+// they are, and this returns none.
 fn Fields.rules_by_form(self, rules: Rules<K, V>) -> Rules<K, V>? {
   claim every form: K {
     identical((result else rules).get(form), rule_in(rules, @matching, form))
@@ -135,4 +164,19 @@ fn Fields.rules_by_form(self, rules: Rules<K, V>) -> Rules<K, V>? {
   }
 
   by_form
+}
+
+// The same for just the rules that say single, which tells a single key from an ambiguous one.
+fn Fields.single_rules_by_form(self, rules: Rules<K, V>) -> Rules<K, V>? {
+  claim every form: K {
+    ((result else rules).get(form) is some(:single)) == single_in(rules, @matching, form)
+  }
+
+  if not @matching.is_chosen() { return none }
+  var singles = Rules<K, V>()
+  for declared, rule in rules {
+    if rule is :single { singles[@chosen_form(declared) else declared] = :single }
+  }
+
+  singles
 }

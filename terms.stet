@@ -79,6 +79,15 @@ pub spec fn Fields.is_declared_single(self, key: K, rules: Rules<K, V>) -> Bool 
   single_in(rules, @matching, @form_of(key))
 }
 
+// More than one rule covers the key, and none of them says single.
+pub spec fn Fields.is_ambiguous(self, key: K, rules: Rules<K, V>) -> Bool {
+  claim result == (@rule_for(key, rules) is some(:single) and not @is_declared_single(key, rules))
+
+  not @is_declared_single(key, rules) and any a, _ in rules {
+    @matches(a, key) and any b, _ in rules { b != a and @matches(b, key) }
+  }
+}
+
 // The key is repeated, and is single, has no rule or has more than one.
 pub spec fn Fields.offends(self, key: K, rules: Rules<K, V>) -> Bool {
   @values_of(key).size > 1 and @rule_for(key, rules) is none | some(:single)

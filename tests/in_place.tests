@@ -59,8 +59,8 @@ test "a failure names every offending repeat, and collapses no key" {
   headers.add("host", "h")
   expect headers.collapse_in_place(rules) fails Repeats {
     repeats: [
-      Repeat { key: "host", count: 2, is_single: true },
-      Repeat { key: "via", count: 2, is_single: false },
+      Repeat { key: "host", count: 2, is_single: true, is_ambiguous: false },
+      Repeat { key: "via", count: 2, is_single: false, is_ambiguous: false },
     ],
   }
 
@@ -94,7 +94,7 @@ test "rules match in any spelling, and the choice of form lasts" {
   var headers = Headers.matched_by(header_form, sent)
   headers.collapse_in_place(capitals)
   expect pairs_of(headers) == collapsed and headers.first("Cookie") == "a=1; b=2"
-  expect headers.put("Host", "g", capitals) fails Duplicate { key: "host" }
+  expect headers.put("Host", "g", capitals) fails Duplicate { key: "host", is_ambiguous: false }
 }
 
 test "each field is spelled as its key's first occurrence was" {

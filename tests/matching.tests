@@ -116,7 +116,11 @@ const clashing_rules = Rules<Text, Text>.of_pairs([
 
 test "put refuses a single key in any spelling, and names its standard form" {
   var headers = request()
-  expect headers.put(each("hoST", "HOST", "host"), "c", rules) fails Duplicate { key: "host" }
+  expect headers.put(each("hoST", "HOST", "host"), "c", rules) fails Duplicate {
+    key: "host",
+    is_ambiguous: false,
+  }
+
   expect headers == request()
 }
 
@@ -130,11 +134,11 @@ test "put joins or replaces a value, and leaves the field's spelling" {
   expect written(headers) == "Host=c Accept=x accept=y X-Id=1"
 }
 
-test "put treats a key that two rules cover as single, even if they agree" {
+test "put refuses a repeat of a key that two rules cover, even if they agree" {
   agreeing = Rules<Text, Text>.of_pairs([("Accept", :replaceable), ("accept", :replaceable)])
   both = each(clashing_rules, agreeing)
   var headers = request()
-  expect headers.put("ACCEPT", "z", both) fails Duplicate { key: "accept" }
+  expect headers.put("ACCEPT", "z", both) fails Duplicate { key: "accept", is_ambiguous: true }
   expect headers == request()
 
   headers.remove("accept")
@@ -145,7 +149,7 @@ test "put treats a key that two rules cover as single, even if they agree" {
 test "put doesn't take the form of a form, for a key or for a rule" {
   var fields = prefixed()
   single = Rules<Text, Text>.of_pairs([("x-x-a", :single)])
-  expect fields.put("x-x-a", "4", single) fails Duplicate { key: "x-a" }
+  expect fields.put("x-x-a", "4", single) fails Duplicate { key: "x-a", is_ambiguous: false }
   fields.put("x-a", "5", single)
   expect fields.all("a") == ["2", "3", "5"]
 }
@@ -153,7 +157,7 @@ test "put doesn't take the form of a form, for a key or for a rule" {
 test "collapsing counts every spelling, and names keys by their standard forms" {
   var headers = request()
   expect headers.collapse(rules) fails Repeats {
-    repeats: [Repeat { key: "host", count: 2, is_single: true }],
+    repeats: [Repeat { key: "host", count: 2, is_single: true, is_ambiguous: false }],
   }
 
   headers.put("ACCEPT", "z", rules)
@@ -164,7 +168,7 @@ test "collapsing counts every spelling, and names keys by their standard forms" 
 
 test "rules only clash in a collection where their keys match" {
   expect request().collapse(clashing_rules) fails Repeats {
-    repeats: [Repeat { key: "accept", count: 2, is_single: true }],
+    repeats: [Repeat { key: "accept", count: 2, is_single: false, is_ambiguous: true }],
   }
 
   exact = Headers.of([("Accept", "x"), ("Accept", "y")])

@@ -82,11 +82,14 @@ fn keys_of(model: Model) -> List<Name> {
   keys
 }
 
+// Returns the names whose rules cover a key.
+fn names_covering(model: Model, key: Name, policies: Policies) -> List<Name> {
+  Name.all.filter(name => policies[Int(name)] != :undeclared and model.matches(name, key))
+}
+
 // Returns the policy that a key is held to, and the separator that joins it.
 fn policy_of(model: Model, key: Name, policies: Policies) -> (Policy, Text) {
-  covering =
-    Name.all.filter(name => policies[Int(name)] != :undeclared and model.matches(name, key))
-  match covering {
+  match names_covering(model, key, policies) {
     [] => (:undeclared, "")
     [name] => (policies[Int(name)], "<{name}>")
     else => (:single, "")
@@ -95,6 +98,10 @@ fn policy_of(model: Model, key: Name, policies: Policies) -> (Policy, Text) {
 
 fn is_single_in(model: Model, key: Name, policies: Policies) -> Bool {
   Name.all.any(name => policies[Int(name)] == :single and model.matches(name, key))
+}
+
+fn is_ambiguous_in(model: Model, key: Name, policies: Policies) -> Bool {
+  names_covering(model, key, policies).size > 1 and not is_single_in(model, key, policies)
 }
 
 fn set_in(edit model: Model, key: Name, value: Str) {
@@ -130,7 +137,8 @@ fn collapse_of(model: Model, policies: Policies) -> (List<(Name, Text)>, List<Re
       entries.push((form, values.join(separator)))
     } else {
       is_single = is_single_in(model, key, policies)
-      repeats.push(Repeat { key: form, count: values.size, is_single })
+      is_ambiguous = is_ambiguous_in(model, key, policies)
+      repeats.push(Repeat { key: form, count: values.size, is_single, is_ambiguous })
     }
   }
 
@@ -154,7 +162,11 @@ fn take_step(
       fields.put(key, value, rules_for(policies))
     } else {
       form = form_in(key, model.forms)
-      expect fields.put(key, value, rules_for_refusal(policies)) fails Duplicate { key: form }
+      is_ambiguous = is_ambiguous_in(model, key, policies)
+      expect fields.put(key, value, rules_for_refusal(policies)) fails Duplicate {
+        key: form,
+        is_ambiguous,
+      }
     }
     :set(key) => {
       fields.set(key, value)

@@ -84,10 +84,11 @@ test "a key with two rules that agree is refused for that, and isn't called sing
   rules = HeaderRules.of_pairs([("Cookie", joined_by(";")), ("cookie", joined_by(";"))])
   refusal = repeats_of(two_cookies(), rules)
   expect "{refusal}" == "cookie occurs 2 times, but has more than one rule"
-  expect not refusal.repeats[0].is_single
+  expect not refusal.repeats[0].is_single and refusal.repeats[0].is_ambiguous
 
   duplicate = third_cookie_refusal(rules)
   expect "{duplicate}" == "cookie has more than one rule, so may occur only once"
+  expect duplicate.is_ambiguous
 
   one_cookie = Headers.matched_by(header_form, [("Cookie", "a")])
   expect one_cookie.collapse(rules).into_list() == [("cookie", "a")]
@@ -102,7 +103,7 @@ test "a key is called single if any of its rules says so, in any order" {
   rules = HeaderRules.of_pairs([left.remove(each(0..3)), left.remove(each(0..2)), left.remove(0)])
   refusal = repeats_of(two_cookies(), rules)
   expect "{refusal}" == "cookie occurs 2 times, but is single"
-  expect refusal.repeats[0].is_single
+  expect refusal.repeats[0].is_single and not refusal.repeats[0].is_ambiguous
   expect "{third_cookie_refusal(rules)}" == "cookie may occur only once"
 }
 

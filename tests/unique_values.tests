@@ -41,6 +41,10 @@ test "values that can't be copied can be put under every rule" {
   rules =
     Rules<Text, Upload>.of_pairs([("a", :joinable(append)), ("b", :replaceable), ("c", :single)])
   for key in ["a", "b", "c", "d", "d"] { form.put(key, Upload { bytes: 10 }, rules) }
-  expect form.put("c", Upload { bytes: 20 }, rules) fails Duplicate { key: "c" }
+  expect form.put("c", Upload { bytes: 20 }, rules) fails Duplicate {
+    key: "c",
+    is_ambiguous: false,
+  }
+
   expect written(form) == "a=1 b=10 a=13 c=10 d=10 d=10"
 }
