@@ -1,11 +1,7 @@
 # Notes
 
 ## Open questions about the spec
-- **Should collapsing in place respell a key as its standard form?** The ticket gives each field "that
-  entry's key", and a map's keys are standard forms. But turning "Host" into "host" would break rule
-  10. If a form would change its own result, it would break rules 11 and 12 too. So each field that's
-  left is spelled as its key's first occurrence was, as after `set`. That differs from the ticket only
-  where this spelling isn't already the standard form.
+None.
 
 ## Rules that must always hold
 Two keys match exactly when their standard forms are equal, and matching keys count as one key in
@@ -37,7 +33,8 @@ all of these. In a collection that was made without a choice of form, a key only
   it may not repeat, even if they agree. But a second rule for the very same key, written
   identically, replaces the first.
 - Collapsing in place leaves one field for each entry of the collapsed map, with its value and in its
-  order, or fails with the same repeats. The rules aren't remembered, so keys can repeat again.
+  order, or fails with the same repeats. Each field is spelled as its key's first occurrence was. The
+  rules aren't remembered, so keys can repeat again.
 - A collapsed map, a refusal and an offending repeat name a key by its standard form. The list of
   keys spells each as its first remaining occurrence does.
 - Equality compares the fields as they're spelled, and ignores the choice of form.

@@ -47,6 +47,10 @@ equal. `header_form` lowers A to Z and changes nothing else. Your own can be for
   it, `==` compares it, and `keys()` spells each key as its first remaining occurrence does.
 - A collapsed map, `Duplicate` and `Repeats` name a key by its standard form. But
   `collapse_in_place` leaves each key spelled as its first occurrence was.
+- A collapsed map matches exactly, so look a key up there by its standard form. Among headers, its
+  `get("Host")` gives none even if "Host" was sent. Write `get("host")` or `get(header_form(name))`.
+- Names aren't checked or trimmed, so "Host" with a space after it isn't "Host", and a rule for one
+  doesn't cover the other. Refuse a malformed name before you add it.
 - The form of a form is never used. If your function would change its own result, then a key from a
   collapsed map or a failure won't find its fields in the collection.
 - The choice lasts through every edit, and a copy has it too. `==` ignores it.
@@ -91,7 +95,8 @@ took under half a second in all, except that collapsing a million different keys
   takes quadratic time.
 - `iter` steps over the gaps that removals leave, so even its first field can cost n. Don't call it
   afresh for each field, as a queue would.
-- Like a Map, a collection keeps room for the most keys that it has had. `retain` frees that room.
+- Like a Map, a collection keeps room for the most keys that it has had. That room also slows a copy,
+  however few fields are left. `retain` frees it.
 
 ## Rules
 `Rules` is a Map from keys to rules, which only `put`, `collapse` and `collapse_in_place` look at. A
@@ -109,6 +114,10 @@ the very same spelling replaces the first, as in any Map.
 | `joined_by(separator)` for text, or `:joinable(f)` | Joins the value on to the last occurrence. | Joins the values from first to last. |
 | No rule | Adds the field. | Fails with `Repeats`. |
 | More than one rule | Fails with `Duplicate`. | Fails with `Repeats`. |
+
+Where a join's grouping matters, `put` can lead to a different collapsed value than `add`, since it
+joins on to the last occurrence. With n: 0, n: 8 and a join that averages, adding 16 collapses to 10,
+but putting it collapses to 6. Grouping doesn't matter to `joined_by`.
 
 A collapse looks for offending repeats first, so one that fails runs none of your joins. In any other,
 a join that panics, as a sum does if it overflows, stops the program.
