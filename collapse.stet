@@ -317,13 +317,11 @@ fn is_offending<K: Key, V>(form: K, count: Size, by_form: Rules<K, V>) -> Bool {
 // Returns the value that a key collapses to, if it doesn't offend. It's none if the key is absent.
 fn Fields.one_value<K, V: Owned + Copy>(self, key: K, form: K, by_form: Rules<K, V>) -> V? {
   claim (result is none) == (@values_of(key).size == 0)
-  claim by_form.get(form) is some(:joinable(_)) or identical(result, @values_of(key).last())
-  claim if by_form.get(form) is some(:joinable(join)) {
-    identical(result, all_joined(@values_of(key), join))
-  }
+  claim identical(result, collapsed(@values_of(key), by_form.get(form)))
 
   if @count(key) <= 1 { return try @first(key) }
-  some(:joinable(join)) = by_form.get(form) else return try @last(key)
+  rule = by_form.get(form)
+  some(:joinable(join)) = rule else return try @last(key)
 
   values = @all(key)
   var joined: V = values[0]
@@ -332,6 +330,11 @@ fn Fields.one_value<K, V: Owned + Copy>(self, key: K, form: K, by_form: Rules<K,
     invariant identical(some(joined), all_joined(@values_of(key)[..at + 1], join))
 
     join(edit joined, value)
+  }
+
+  prove identical(some(joined), all_joined(@values_of(key), join))
+  prove identical(some(joined), collapsed(@values_of(key), rule)) by {
+    unfold collapsed(@values_of(key), rule) 1
   }
 
   joined
