@@ -332,10 +332,7 @@ fn Fields.one_value<K, V: Owned + Copy>(self, key: K, form: K, by_form: Rules<K,
     join(edit joined, value)
   }
 
-  prove identical(some(joined), all_joined(@values_of(key), join))
-  prove identical(some(joined), collapsed(@values_of(key), rule)) by {
-    unfold collapsed(@values_of(key), rule) 1
-  }
+  prove identical(some(joined), collapsed(@values_of(key), rule))
 
   joined
 }
