@@ -106,46 +106,46 @@ pub fn Fields.put(edit self, take key: K, take value: V, rules: Rules<K, V>) fai
   count = @count(key)
   if count == 0 { return @add(key, value) }
 
-  match @find_rule(key, rules, if_several: :single) {
+  (found, is_ambiguous) = @find_rule(key, rules, if_several: :single)
+  match found {
     none => @add(key, value)
-    some(:single) => fail Duplicate {
-      key: @chosen_form(key) else key,
-      is_ambiguous: not @has_single_rule(key, rules),
-    }
+    some(:single) => fail Duplicate { key: @chosen_form(key) else key, is_ambiguous }
     some(:replaceable) => @set(key, value)
     some(:joinable(join)) => _ = @edit_nth(key, count - 1, (edit last) => join(edit last, value))
   }
 }
 
-// Returns the rule that covers a key. If a form was chosen, that takes a pass over the rules. The
-// rule is lent, since a join's arguments may be large, and so the caller supplies `if_several`.
-fn Fields.find_rule(self, key: K, rules: Rules<K, V>, if_several: Rule<V>) -> read Rule<V>? {
+// Returns the rule that a key is held to, and whether the key is ambiguous. If a form was chosen,
+// that takes a pass over the rules. The rule is lent, since a join's arguments may be large, and so
+// the caller supplies `if_several`.
+fn Fields.find_rule(
+  self,
+  key: K,
+  rules: Rules<K, V>,
+  if_several: Rule<V>,
+) -> (read Rule<V>?, Bool) {
   from rules, if_several
   proved require if_several is :single
-  claim identical(result, @rule_for(key, rules))
+  claim identical(result.0, @rule_for(key, rules))
+  claim result.1 == @is_ambiguous(key, rules)
 
   // This follows, but saves a caller's proof from having to find it.
-  claim @matching.is_chosen() or identical(result, rules.get(key))
+  claim @matching.is_chosen() or identical(result.0, rules.get(key))
 
-  if not @matching.is_chosen() { return rules.get(key) }
+  if not @matching.is_chosen() { return (rules.get(key), false) }
   form = @chosen_form(key) else key
-  var found: read Rule<V>? = none
+  var found: read Rule<V>? = none, is_ambiguous = false
   for declared, rule in rules {
+    // A rule that says single ends the search.
+    invariant found is not some(:single)
+
     if (@chosen_form(declared) else declared) != form { continue }
-    if found is not none { return if_several }
+    if rule is :single { return (rule, false) }
+    if found is not none { is_ambiguous = true }
     found = rule
   }
 
-  found
-}
-
-// Says whether a key was declared single, and isn't just held to that for having several rules.
-fn Fields.has_single_rule(self, key: K, rules: Rules<K, V>) -> Bool {
-  claim result == @is_declared_single(key, rules)
-
-  if not @matching.is_chosen() { return rules.get(key) is some(:single) }
-  form = @chosen_form(key) else key
-  rules.any((declared, rule) => rule is :single and (@chosen_form(declared) else declared) == form)
+  if is_ambiguous { (if_several, true) } else { (found, false) }
 }
 
 // Returns the rules under their keys' standard forms, so that a collapse needn't pass over them for
