@@ -10,3 +10,8 @@ spec fn collapsed<V: Owned + Copy>(values: [V], rule: Rule<V>?) -> V? {
 
   if rule is some(:joinable(join)) { all_joined(values, join) } else { try values.last() }
 }
+
+// This is `offends`, for rules that are already under their standard forms.
+spec fn Fields.offends_by_form(self, key: K, by_form: Rules<K, V>) -> Bool {
+  @values_of(key).size > 1 and by_form.get(@form_of(key)) is none | some(:single)
+}
