@@ -1,19 +1,5 @@
-type Headers = Fields<Text, Text>
-
-// Builds fields from a text such as "a=1 b=2".
-fn parsed(text: Str) -> Headers {
-  var fields = Headers.new()
-  for word in text.words() {
-    (key, value) = word.cut('=')
-    fields.add(key, value else "")
-  }
-
-  fields
-}
-
-fn written(fields: Headers) -> Text {
-  fields.iter().map(field => "{field.key}={field.value}").join(" ")
-}
+import ./tests/helpers { Headers, parsed, written }
+import ./tests/joins { add_up, bracket }
 
 test "fields keep their order, with repeats among the others" {
   fields = Headers.of([("b", "1"), ("a", "2"), ("b", "3"), ("b", "3")])
@@ -174,8 +160,6 @@ test "put keeps the repeats of a key that has no rule" {
   expect written(fields) == "other=a x=1 other=b"
 }
 
-fn add_up(edit total: Int, amount: Int) { total += amount }
-
 test "values of any type can be joined" {
   totals = Rules<Int, Int>.of_pairs([(7, :joinable(add_up))])
   var fields = Fields<Int, Int>.new()
@@ -193,8 +177,6 @@ test "collapsing joins the joinable keys, and takes a replaceable one's last val
   map = parsed("accept=a mode=1 cookie=x accept= mode=2 cookie=y accept=c").collapse(rules)
   expect map.keys() == ["accept", "mode", "cookie"] and map.values() == ["a,,c", "2", "x;y"]
 }
-
-fn bracket(edit earlier: Text, later: Text) { earlier = "({earlier} {later})" }
 
 test "collapsing joins from the left, and leaves a value that occurs once alone" {
   brackets = Rules<Text, Text>.of_pairs([("a", :joinable(bracket)), ("b", :joinable(bracket))])

@@ -4,6 +4,7 @@ import random
 import tasks
 
 import ordered_fields { Fields, Repeat, Rules, header_form, joined_by }
+import ../tests/joins { bracket }
 
 type Form = Fields<Text, Text>
 
@@ -124,9 +125,7 @@ fn put_with_large_tables() -> Bool {
   form.all(7) == [100_000]
 }
 
-// This copies all that's been joined so far, so joining many values takes quadratic time.
-fn bracket(edit earlier: Text, later: Text) { earlier = "({earlier} {later})" }
-
+// Running this join on so many values would take far longer than the job is given.
 fn refuse_beside_a_slow_join() -> Bool {
   slow = Rules<Text, Text>.of_pairs([("host", :single), ("n", :joinable(bracket))])
   var form = Form.new(), refusals = List<List<Repeat<Text>>>()

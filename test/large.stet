@@ -1,6 +1,7 @@
 // Runs a million fields through each call, checks the answers and prints the times. A call that
 // searched or moved all of the fields would take hours here.
 import ordered_fields { Fields, Rules, header_form, joined_by }
+import ../tests/joins { add_up }
 
 type Form = Fields<Text, Text>
 
@@ -132,8 +133,6 @@ fn spelling(n: Int) -> Text {
 
   text
 }
-
-fn add_up(edit sum: Int, amount: Int) { sum += amount }
 
 fn run_spellings() {
   Console.print("{total} spellings of one key")

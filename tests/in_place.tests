@@ -1,7 +1,6 @@
 // Collapsing a collection in place.
-import ordered_fields { Duplicate, Fields, Repeat, Repeats, Rules, header_form, joined_by }
-
-type Headers = Fields<Text, Text>
+import ordered_fields { Duplicate, Repeat, Repeats, Rules, header_form, joined_by }
+import ./helpers { Headers, pairs_of, prefixed }
 
 const sent: List<(Text, Text)> = [
   ("cookie", "a=1"),
@@ -26,10 +25,6 @@ const rules = Rules<Text, Text>.of_pairs([
 ])
 
 const no_rules = Rules<Text, Text>()
-
-fn pairs_of(fields: Headers) -> List<(Text, Text)> {
-  fields.iter().map(field => (copy field.key, copy field.value))
-}
 
 test "each key is left with one field, and collapsing again changes nothing" {
   var headers = Headers.of(sent)
@@ -109,11 +104,8 @@ test "each field is spelled as its key's first occurrence was" {
   expect pairs_of(headers) == [("Cookie", "a=1; b=2"), ("AGENT", "new"), ("Host", "h")]
 }
 
-// The form of "x-x-a" is "x-a", whose own form is "a".
-fn without_x(name: Str) -> Text { name.trim_prefix("x-") }
-
 test "two keys aren't merged by the form of a form" {
-  var fields = Headers.matched_by(without_x, [("x-x-a", "1"), ("x-a", "2"), ("a", "3")])
+  var fields = prefixed()
   fields.collapse_in_place(Rules<Text, Text>.of_pairs([("a", joined_by("+"))]))
   expect pairs_of(fields) == [("x-x-a", "1"), ("x-a", "2+3")]
   expect fields.collapse(no_rules).into_list() == [("x-a", "1"), ("a", "2+3")]

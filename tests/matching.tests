@@ -1,7 +1,6 @@
 // Collections whose keys match in more than one spelling.
 import ordered_fields { Duplicate, Field, Fields, Repeat, Repeats, Rules, header_form, joined_by }
-
-type Headers = Fields<Text, Text>
+import ./helpers { Headers, prefixed, written }
 
 const sent: List<(Text, Text)> = [
   ("Host", "a"),
@@ -12,10 +11,6 @@ const sent: List<(Text, Text)> = [
 ]
 
 fn request() -> Headers { Headers.matched_by(header_form, sent) }
-
-fn written(fields: Headers) -> Text {
-  fields.iter().map(field => "{field.key}={field.value}").join(" ")
-}
 
 test "a key is found by any spelling, and its fields keep their own" {
   headers = request()
@@ -81,13 +76,6 @@ test "header names only ignore the case of A to Z" {
   expect headers.keys() == near_misses
   expect headers.collapse(Rules<Text, Text>()).keys() == near_misses[..6] + ["host", "host "]
   expect header_form("@AZ[`az\{") == "@az[`az\{"
-}
-
-// The form of "x-x-a" is "x-a", whose own form is "a".
-fn without_x(name: Str) -> Text { name.trim_prefix("x-") }
-
-fn prefixed() -> Headers {
-  Headers.matched_by(without_x, [("x-x-a", "1"), ("x-a", "2"), ("a", "3")])
 }
 
 test "the form of a form is never used" {

@@ -3,6 +3,7 @@ import sim
 import tasks
 
 import ordered_fields { Duplicate, Fields, Repeat, Repeats, Rule, Rules, header_form, joined_by }
+import ./helpers { Headers }
 
 fn expect_refused<V: Owned + Copy + Equal>(
   fields: Fields<Text, V>,
@@ -53,7 +54,6 @@ test "a join that overflows panics when no repeat offends" {
   }) fails tasks.StopReport { reason: :panic, .. }
 }
 
-type Headers = Fields<Text, Text>
 type HeaderRules = Rules<Text, Text>
 
 fn two_cookies() -> Headers {

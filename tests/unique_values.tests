@@ -1,13 +1,14 @@
 // Only `list` and the two collapses copy values. This stops compiling if another call starts to.
 import ordered_fields { Duplicate, Fields, Rules }
+import ./helpers { written }
 
 unique type Upload { bytes: Int }
 
-fn append(edit earlier: Upload, later: Upload) { earlier.bytes += later.bytes }
-
-fn written(form: Fields<Text, Upload>) -> Text {
-  form.iter().map(field => "{field.key}={field.value.bytes}").join(" ")
+Upload is Shown {
+  fn text(self) -> Text { "{@bytes}" }
 }
+
+fn append(edit earlier: Upload, later: Upload) { earlier.bytes += later.bytes }
 
 fn sample() -> Fields<Text, Upload> {
   var form = Fields<Text, Upload>.of([("a", Upload { bytes: 1 }), ("b", Upload { bytes: 2 })])
