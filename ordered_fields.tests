@@ -1,5 +1,5 @@
+// Reading and editing fields whose keys match exactly. Only this file sees the slots and the index.
 import ./tests/helpers { Headers, parsed, written }
-import ./tests/joins { add_up, bracket }
 
 test "fields keep their order, with repeats among the others" {
   fields = Headers.of([("b", "1"), ("a", "2"), ("b", "3"), ("b", "3")])
@@ -113,96 +113,4 @@ test "a steady turnover of fields needs no more memory" {
     if n % 2 == 0 { fields.remove(n) } else { _ = fields.remove_nth(n, 0) }
     expect fields.slots.size <= 2 and fields.index.size == 1
   }
-}
-
-const rules = Rules<Text, Text>.of_pairs([
-  ("host", :single),
-  ("length", :single),
-  ("mode", :replaceable),
-  ("accept", joined_by(",")),
-  ("cookie", joined_by(";")),
-])
-
-test "put adds a new key at the end, whatever its rule" {
-  var fields = parsed("x=1")
-  key = each("host", "mode", "accept", "other")
-  fields.put(key, "2", rules)
-  expect written(fields) == "x=1 {key}=2"
-}
-
-test "put refuses a single key's repeat, even with the same value, and changes nothing" {
-  var fields = parsed("host=a x=1")
-  expect fields.put("host", each("a", "b"), rules) fails Duplicate {
-    key: "host",
-    is_ambiguous: false,
-  }
-
-  expect written(fields) == "host=a x=1"
-  expect "{Duplicate<Text> { key: "host" }}" == "host may occur only once"
-}
-
-test "put replaces a replaceable key in its first place" {
-  var fields = parsed("mode=a x=1 mode=b")
-  fields.put("mode", "c", rules)
-  expect written(fields) == "mode=c x=1"
-}
-
-test "put joins a value on to its key's last occurrence, with that key's separator" {
-  var fields = parsed("accept=a cookie=b accept=c x=1")
-  fields.put("accept", "d", rules)
-  fields.put("cookie", "e", rules)
-  expect written(fields) == "accept=a cookie=b;e accept=c,d x=1"
-}
-
-test "put keeps the repeats of a key that has no rule" {
-  var fields = parsed("other=a x=1")
-  fields.put("other", "b", rules)
-  expect written(fields) == "other=a x=1 other=b"
-}
-
-test "values of any type can be joined" {
-  totals = Rules<Int, Int>.of_pairs([(7, :joinable(add_up))])
-  var fields = Fields<Int, Int>.new()
-  for amount in [1, 20, 300] { fields.put(7, amount, totals) }
-  expect fields.list() == [Field { key: 7, value: 321 }]
-}
-
-test "fields with no repeats collapse to a map in their order, with or without rules" {
-  map = parsed("other=1 host=2 accept=3 mode=4").collapse(each(rules, Rules<Text, Text>()))
-  expect map.keys() == ["other", "host", "accept", "mode"] and map.values() == ["1", "2", "3", "4"]
-  expect parsed("").collapse(rules).is_empty()
-}
-
-test "collapsing joins the joinable keys, and takes a replaceable one's last value" {
-  map = parsed("accept=a mode=1 cookie=x accept= mode=2 cookie=y accept=c").collapse(rules)
-  expect map.keys() == ["accept", "mode", "cookie"] and map.values() == ["a,,c", "2", "x;y"]
-}
-
-test "collapsing joins from the left, and leaves a value that occurs once alone" {
-  brackets = Rules<Text, Text>.of_pairs([("a", :joinable(bracket)), ("b", :joinable(bracket))])
-  map = parsed("a=1 a=2 b=3 a=4 a=5").collapse(brackets)
-  expect map["a"] == "(((1 2) 4) 5)" and map["b"] == "3"
-}
-
-test "collapsing lists every offending repeat, and no others" {
-  fields = parsed("other=1 accept=a length=5 host=h accept=b length=5 other=2 other=3")
-  expect fields.collapse(rules) fails Repeats {
-    repeats: [
-      Repeat { key: "other", count: 3, is_single: false, is_ambiguous: false },
-      Repeat { key: "length", count: 2, is_single: true, is_ambiguous: false },
-    ],
-  }
-}
-
-test "the message about repeats names their keys and not their values" {
-  var message = ""
-  _ = parsed("host=a token=secret host=b token=secret").collapse(rules) catch e { message = "{e}" }
-  expect message == "host occurs 2 times, but is single; token occurs 2 times, but has no rule"
-}
-
-test "a repeat that was edited away no longer offends" {
-  var fields = parsed("host=a x=1 host=b")
-  _ = fields.remove_nth("host", 0)
-  map = fields.collapse(rules)
-  expect map.keys() == ["x", "host"] and map["host"] == "b"
 }

@@ -1,6 +1,6 @@
 // Collapsing a collection in place.
 import ordered_fields { Duplicate, Repeat, Repeats, Rules, header_form, joined_by }
-import ./helpers { Headers, pairs_of, prefixed }
+import ./helpers { Headers, pairs_of }
 
 const sent: List<(Text, Text)> = [
   ("cookie", "a=1"),
@@ -102,11 +102,4 @@ test "each field is spelled as its key's first occurrence was" {
   ])
   headers.collapse_in_place(rules)
   expect pairs_of(headers) == [("Cookie", "a=1; b=2"), ("AGENT", "new"), ("Host", "h")]
-}
-
-test "two keys aren't merged by the form of a form" {
-  var fields = prefixed()
-  fields.collapse_in_place(Rules<Text, Text>.of_pairs([("a", joined_by("+"))]))
-  expect pairs_of(fields) == [("x-x-a", "1"), ("x-a", "2+3")]
-  expect fields.collapse(no_rules).into_list() == [("x-a", "1"), ("a", "2+3")]
 }

@@ -1,16 +1,6 @@
 // Collections whose keys match in more than one spelling.
 import ordered_fields { Duplicate, Field, Fields, Repeat, Repeats, Rules, header_form, joined_by }
-import ./helpers { Headers, prefixed, written }
-
-const sent: List<(Text, Text)> = [
-  ("Host", "a"),
-  ("Accept", "x"),
-  ("HOST", "b"),
-  ("accept", "y"),
-  ("X-Id", "1"),
-]
-
-fn request() -> Headers { Headers.matched_by(header_form, sent) }
+import ./helpers { Headers, pairs_of, prefixed, request, request_lines, written }
 
 test "a key is found by any spelling, and its fields keep their own" {
   headers = request()
@@ -30,7 +20,7 @@ test "a key's occurrences can be read with their spellings" {
 }
 
 test "a collection that's made without a choice matches exactly" {
-  headers = Headers.of(sent)
+  headers = Headers.of(request_lines)
   expect headers.keys().size == 5 and not headers.has("host")
 }
 
@@ -62,8 +52,8 @@ test "a copy has the choice, and keeps it when it's filtered or emptied" {
 }
 
 test "equality goes by spelling, and not by the choice" {
-  expect request() == Headers.of(sent)
-  var respelled = copy sent
+  expect request() == Headers.of(request_lines)
+  var respelled = copy request_lines
   respelled[2] = ("host", "b")
   expect request() != each(Headers.of(respelled), Headers.matched_by(header_form, respelled))
 }
@@ -96,12 +86,6 @@ test "keys of any type can have a form" {
 
 const rules = Rules<Text, Text>.of_pairs([("HOST", :single), ("Accept", joined_by(", "))])
 
-const clashing_rules = Rules<Text, Text>.of_pairs([
-  ("Accept", joined_by(", ")),
-  ("accept", :replaceable),
-  ("host", :replaceable),
-])
-
 test "put refuses a single key in any spelling, and names its standard form" {
   var headers = request()
   expect headers.put(each("hoST", "HOST", "host"), "c", rules) fails Duplicate {
@@ -118,20 +102,8 @@ test "put joins or replaces a value, and leaves the field's spelling" {
   expect written(headers) == "Host=a Accept=x HOST=b accept=y, z X-Id=1"
 
   headers = request()
-  headers.put("hOST", "c", clashing_rules)
+  headers.put("hOST", "c", Rules<Text, Text>.of_pairs([("host", :replaceable)]))
   expect written(headers) == "Host=c Accept=x accept=y X-Id=1"
-}
-
-test "put refuses a repeat of a key that two rules cover, even if they agree" {
-  agreeing = Rules<Text, Text>.of_pairs([("Accept", :replaceable), ("accept", :replaceable)])
-  both = each(clashing_rules, agreeing)
-  var headers = request()
-  expect headers.put("ACCEPT", "z", both) fails Duplicate { key: "accept", is_ambiguous: true }
-  expect headers == request()
-
-  headers.remove("accept")
-  headers.put("ACCEPT", "z", both)
-  expect written(headers) == "Host=a HOST=b X-Id=1 ACCEPT=z"
 }
 
 test "put doesn't take the form of a form, for a key or for a rule" {
@@ -154,18 +126,16 @@ test "collapsing counts every spelling, and names keys by their standard forms" 
     == [("host", "c"), ("accept", "x, y, z"), ("x-id", "1")]
 }
 
-test "rules only clash in a collection where their keys match" {
-  expect request().collapse(clashing_rules) fails Repeats {
-    repeats: [Repeat { key: "accept", count: 2, is_single: false, is_ambiguous: true }],
-  }
-
-  exact = Headers.of([("Accept", "x"), ("Accept", "y")])
-  expect exact.collapse(clashing_rules).into_list() == [("Accept", "x, y")]
-}
-
 test "collapsing doesn't take the form of a form" {
   joined = Rules<Text, Text>.of_pairs([("a", joined_by("+"))])
   expect prefixed().collapse(joined).into_list() == [("x-a", "1"), ("a", "2+3")]
+}
+
+test "collapsing in place doesn't merge two keys by the form of a form" {
+  var fields = prefixed()
+  fields.collapse_in_place(Rules<Text, Text>.of_pairs([("a", joined_by("+"))]))
+  expect pairs_of(fields) == [("x-x-a", "1"), ("x-a", "2+3")]
+  expect fields.collapse(Rules<Text, Text>()).into_list() == [("x-a", "1"), ("a", "2+3")]
 }
 
 type Name = host | accept | agent | via

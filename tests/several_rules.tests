@@ -1,73 +1,44 @@
-// What a refusal says, and that it comes before any join.
-import sim
-import tasks
-
-import ordered_fields { Duplicate, Fields, Repeat, Repeats, Rule, Rules, header_form, joined_by }
-import ./helpers { Headers }
-
-fn expect_refused<V: Owned + Copy + Equal>(
-  fields: Fields<Text, V>,
-  rules: Rules<Text, V>,
-  repeats: List<Repeat<Text>>,
-) {
-  expect fields.collapse(rules) fails Repeats { repeats }
-
-  var edited = copy fields
-  expect edited.collapse_in_place(rules) fails Repeats { repeats }
-  expect edited == fields
-}
-
-type Numbers = Fields<Text, u8>
-
-fn add_up(edit total: u8, amount: u8) { total += amount }
-
-const sums = Rules<Text, u8>.of_pairs([("host", :single), ("n", :joinable(add_up))])
-
-test "a refusal isn't stopped by a later key's sum that would overflow" {
-  numbers = Numbers.of([("host", 1), ("host", 2), ("n", 200), ("n", 200)])
-  expect_refused(numbers, sums, [Repeat { key: "host", count: 2, is_single: true }])
-}
-
-test "a refusal isn't stopped by an earlier key's sum that would overflow" {
-  var numbers =
-    Numbers.of([("n", 200), ("n", 200), ("via", 1), ("host", 1), ("via", 2), ("host", 2)])
-  via = Repeat<Text> { key: "via", count: 2, is_single: false }
-  expect_refused(numbers, sums, [via, Repeat { key: "host", count: 2, is_single: true }])
-
-  numbers.remove("host")
-  expect_refused(numbers, sums, [via])
-}
-
-test "joins run when no repeat offends" {
-  var numbers = Numbers.of([("n", 100), ("host", 1), ("n", 55), ("n", 100)])
-  expect numbers.collapse(sums).into_list() == [("n", 255), ("host", 1)]
-  numbers.collapse_in_place(sums)
-  expect numbers == Numbers.of([("n", 255), ("host", 1)])
-}
-
-test "a join that overflows panics when no repeat offends" {
-  sim.allow_panics(1)
-  is_in_place = each(false, true)
-  expect tasks.isolated(() => {
-    var numbers = Numbers.of([("host", 1), ("n", 200), ("n", 200)])
-    if is_in_place { numbers.collapse_in_place(sums) } else { _ = numbers.collapse(sums) }
-  }) fails tasks.StopReport { reason: :panic, .. }
-}
+// Keys that more than one rule covers, and the reason that a refusal gives for them.
+import ordered_fields { Duplicate, Repeat, Repeats, Rule, Rules, header_form, joined_by }
+import ./helpers { Headers, repeats_of, request, written }
 
 type HeaderRules = Rules<Text, Text>
 
-fn two_cookies() -> Headers {
-  Headers.matched_by(header_form, [("Cookie", "a"), ("Cookie", "b")])
+const clashing_rules = Rules<Text, Text>.of_pairs([
+  ("Accept", joined_by(", ")),
+  ("accept", :replaceable),
+  ("host", :replaceable),
+])
+
+test "put refuses a repeat of a key that two rules cover, even if they agree" {
+  agreeing = Rules<Text, Text>.of_pairs([("Accept", :replaceable), ("accept", :replaceable)])
+  both = each(clashing_rules, agreeing)
+  var headers = request()
+  expect headers.put("ACCEPT", "z", both) fails Duplicate { key: "accept", is_ambiguous: true }
+  expect headers == request()
+
+  headers.remove("accept")
+  headers.put("ACCEPT", "z", both)
+  expect written(headers) == "Host=a HOST=b X-Id=1 ACCEPT=z"
 }
 
-// Returns the failure that both collapses give.
-fn repeats_of(headers: Headers, rules: HeaderRules) -> Repeats<Text> {
-  _ = headers.collapse(rules) catch e {
-    expect_refused(headers, rules, e.repeats)
-    return e
+test "a key with one rule is held to it beside a key that has two" {
+  var headers = request()
+  headers.put("hOST", "c", clashing_rules)
+  expect written(headers) == "Host=c Accept=x accept=y X-Id=1"
+}
+
+test "rules only clash in a collection where their keys match" {
+  expect request().collapse(clashing_rules) fails Repeats {
+    repeats: [Repeat { key: "accept", count: 2, is_single: false, is_ambiguous: true }],
   }
 
-  panic("the collapse wasn't refused")
+  exact = Headers.of([("Accept", "x"), ("Accept", "y")])
+  expect exact.collapse(clashing_rules).into_list() == [("Accept", "x, y")]
+}
+
+fn two_cookies() -> Headers {
+  Headers.matched_by(header_form, [("Cookie", "a"), ("Cookie", "b")])
 }
 
 fn third_cookie_refusal(rules: HeaderRules) -> Duplicate<Text> {
