@@ -1,6 +1,6 @@
 // Collapsing a collection in place.
 import ordered_fields { Duplicate, Repeat, Repeats, Rules, header_form, joined_by }
-import ./helpers { Headers, pairs_of }
+import ./helpers { Headers, pairs_of, repeats_of }
 
 const sent: List<(Text, Text)> = [
   ("cookie", "a=1"),
@@ -102,4 +102,35 @@ test "each field is spelled as its key's first occurrence was" {
   ])
   headers.collapse_in_place(rules)
   expect pairs_of(headers) == [("Cookie", "a=1; b=2"), ("AGENT", "new"), ("Host", "h")]
+}
+
+test "a key takes the place and the spelling of its first remaining occurrence" {
+  joined = Rules<Text, Text>.of_pairs([("cookie", joined_by(";"))])
+  var headers = Headers.matched_by(header_form, [
+    ("Cookie", "a"),
+    ("Host", "h"),
+    ("COOKIE", "b"),
+    ("cookie", "c"),
+  ])
+  expect headers.remove_nth("cookie", 0) == "a"
+  expect headers.collapse(joined).into_list() == [("host", "h"), ("cookie", "b;c")]
+  headers.collapse_in_place(joined)
+  expect pairs_of(headers) == [("Host", "h"), ("COOKIE", "b;c")]
+}
+
+test "a key that has to repeat can be taken out for a collapse, and added back" {
+  joined = Rules<Text, Text>.of_pairs([("vary", joined_by(";"))])
+  var headers = Headers.matched_by(header_form, [
+    ("Set-Cookie", "a"),
+    ("Vary", "x"),
+    ("set-cookie", "b"),
+    ("VARY", "y"),
+  ])
+  expect "{repeats_of(headers, joined)}" == "set-cookie occurs 2 times, but has no rule"
+
+  cookies = headers.remove("SET-COOKIE")
+  expect cookies == ["a", "b"]
+  headers.collapse_in_place(joined)
+  for cookie in cookies { headers.add("Set-Cookie", cookie) }
+  expect pairs_of(headers) == [("Vary", "x;y"), ("Set-Cookie", "a"), ("Set-Cookie", "b")]
 }

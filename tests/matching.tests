@@ -58,6 +58,15 @@ test "equality goes by spelling, and not by the choice" {
   expect request() != each(Headers.of(respelled), Headers.matched_by(header_form, respelled))
 }
 
+test "a name with a space after it is another key, and a collapsed map matches exactly" {
+  var headers = Headers.matched_by(header_form)
+  headers.add("Host", "h")
+  headers.add("Host ", "g")
+  map = headers.collapse(Rules<Text, Text>.of_pairs([("Host", :single)]))
+  expect map.into_list() == [("host", "h"), ("host ", "g")]
+  expect map.get("Host") is none and headers.first("HOST") == "h"
+}
+
 const near_misses: List<Text> = ["É", "é", "k", "\u{212A}", "[", "\{", "Host", "Host "]
 
 test "header names only ignore the case of A to Z" {

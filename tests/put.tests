@@ -46,3 +46,16 @@ test "values of any type can be joined" {
   for amount in [1, 20, 300] { fields.put(7, amount, totals) }
   expect fields.list() == [Field { key: 7, value: 321 }]
 }
+
+fn average(edit earlier: Int, later: Int) { earlier = (earlier + later) / 2 }
+
+test "putting and adding can collapse to different values, where a join's grouping matters" {
+  averages = Rules<Text, Int>.of_pairs([("n", :joinable(average))])
+  var added = Fields<Text, Int>.of([("n", 0), ("n", 8)])
+  var put = copy added
+  added.add("n", 16)
+  expect added.collapse(averages).into_list() == [("n", 10)]
+
+  put.put("n", 16, averages)
+  expect written(put) == "n=0 n=12" and put.collapse(averages).into_list() == [("n", 6)]
+}

@@ -1,6 +1,6 @@
 // Keys that more than one rule covers, and the reason that a refusal gives for them.
 import ordered_fields { Duplicate, Repeat, Repeats, Rule, Rules, header_form, joined_by }
-import ./helpers { Headers, repeats_of, request, written }
+import ./helpers { Headers, repeats_of, request, without_x, written }
 
 type HeaderRules = Rules<Text, Text>
 
@@ -41,10 +41,11 @@ fn two_cookies() -> Headers {
   Headers.matched_by(header_form, [("Cookie", "a"), ("Cookie", "b")])
 }
 
-fn third_cookie_refusal(rules: HeaderRules) -> Duplicate<Text> {
-  var headers = two_cookies()
-  headers.put("COOKIE", "c", rules) catch e {
-    expect headers == two_cookies()
+// Returns the failure that putting a field gives, which has to leave the fields as they were.
+fn duplicate_of(headers: Headers, key: Text, value: Text, rules: HeaderRules) -> Duplicate<Text> {
+  var edited = copy headers
+  edited.put(key, value, rules) catch e {
+    expect edited == headers
     return e
   }
 
@@ -57,7 +58,7 @@ test "a key with two rules that agree is refused for that, and isn't called sing
   expect "{refusal}" == "cookie occurs 2 times, but has more than one rule"
   expect not refusal.repeats[0].is_single and refusal.repeats[0].is_ambiguous
 
-  duplicate = third_cookie_refusal(rules)
+  duplicate = duplicate_of(two_cookies(), "COOKIE", "c", rules)
   expect "{duplicate}" == "cookie has more than one rule, so may occur only once"
   expect duplicate.is_ambiguous
 
@@ -75,7 +76,8 @@ test "a key is called single if any of its rules says so, in any order" {
   refusal = repeats_of(two_cookies(), rules)
   expect "{refusal}" == "cookie occurs 2 times, but is single"
   expect refusal.repeats[0].is_single and not refusal.repeats[0].is_ambiguous
-  expect "{third_cookie_refusal(rules)}" == "cookie may occur only once"
+  duplicate = duplicate_of(two_cookies(), "COOKIE", "c", rules)
+  expect "{duplicate}" == "cookie may occur only once"
 }
 
 test "each offending repeat has its own reason" {
@@ -105,4 +107,25 @@ test "a single rule that was replaced is no longer a reason" {
 
   exact = Headers.of([("Cookie", "a"), ("Cookie", "b")])
   expect exact.collapse(rules).into_list() == [("Cookie", "b")]
+}
+
+test "a key with two single rules is single, and isn't ambiguous" {
+  rules = HeaderRules.of_pairs([("host", :single), ("Host", :single)])
+  headers = Headers.matched_by(header_form, [("Host", "a"), ("HOST", "b")])
+  refusal = repeats_of(headers, rules)
+  expect "{refusal}" == "host occurs 2 times, but is single" and not refusal.repeats[0].is_ambiguous
+
+  duplicate = duplicate_of(headers, "hOst", "c", rules)
+  expect "{duplicate}" == "host may occur only once" and not duplicate.is_ambiguous
+}
+
+test "a refusal's reason doesn't come from the form of a form" {
+  rules = HeaderRules.of_pairs([("x-x-a", :single), ("x-a", :replaceable), ("a", joined_by("+"))])
+  fields = Headers.matched_by(without_x, [("x-x-a", "1"), ("x-a", "2"), ("x-x-a", "3"), ("a", "4")])
+  expect "{repeats_of(fields, rules)}"
+    == "x-a occurs 2 times, but is single; a occurs 2 times, but has more than one rule"
+  expect "{duplicate_of(fields, "x-a", "5", rules)}"
+    == "a has more than one rule, so may occur only once"
+  expect "{duplicate_of(fields, "x-x-a", "5", rules)}" == "x-a may occur only once"
+  expect written(fields) == "x-x-a=1 x-a=2 x-x-a=3 a=4"
 }
