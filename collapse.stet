@@ -17,7 +17,7 @@ pub data Repeat<K> {
 // Every repeat that stopped a collapse, in the order of their keys' first occurrences.
 pub data Repeats<K> { repeats: List<Repeat<K>> }
 
-// The values are left out, since a header or a form may hold a secret.
+// The values are left out, since one may be a secret.
 pub Repeats<K: Shown> is Shown {
   fn text(self) -> Text {
     @repeats
@@ -262,7 +262,7 @@ fn Fields.offending_repeats(self, rules: Rules<K, V>, by_form: Rules<K, V>) -> L
 
   // The index isn't in order, but it's much the quickest way to see that nothing offends.
   var repeats = List<Repeat<K>>()
-  if not @index.any((form, positions) => is_offending(form, positions.size, by_form)) {
+  if not @index.any((form, key_slots) => is_offending(form, key_slots.size, by_form)) {
     prove every key: K { not @offends_by_form(key, by_form) }
     return repeats
   }

@@ -16,7 +16,9 @@ type Chosen<K> { form: K? }
 // This mustn't copy the key, or a caller could no longer claim that a lookup never allocates.
 fn exactly<K>(_key: K) -> Chosen<K> { Chosen { form: none } }
 
-fn by_form<K: Owned>(key: K, form: fn(K) -> K) -> Chosen<K> { Chosen { form: form(key) } }
+fn standardized<K: Owned>(key: K, to_form: fn(K) -> K) -> Chosen<K> {
+  Chosen { form: to_form(key) }
+}
 
 fn Matching.exact<K: Copy + Owned>() -> Matching<K> { Matching { choose: exactly } }
 

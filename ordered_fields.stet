@@ -12,7 +12,8 @@ pub data Field<K, V> { key: K, value: V }
 // Keys match exactly, unless the collection was made by `matched_by`. A call that names a key takes
 // any spelling that matches, and each field keeps the spelling that it was added with.
 pub type Fields<K: Key + Copy + Owned, V: Owned> {
-  // The fields, in order. A slot is none if its field was removed.
+  // The fields, in order. A slot is none if its field was removed, and is then called a gap. A
+  // field's *slot* counts the gaps before it, and its *place* in the sequence doesn't.
   slots: List<Field<K, V>?>,
   matching: Matching<K>,
   // For each standard form, the slots that its key occurs in, in ascending order. A key that
@@ -25,7 +26,7 @@ pub type Fields<K: Key + Copy + Owned, V: Owned> {
   claim every form: K {
     indexed_slots(@index, form) == slots_of(@slots, @matching, form)
   }
-  claim every _, positions in @index { positions.size > 0 }
+  claim every _, key_slots in @index { key_slots.size > 0 }
   claim every pub method {
     if (old self).has_few_gaps() { @has_few_gaps() }
   }
@@ -82,7 +83,7 @@ pub fn Fields.matched_by(take form: fn(K) -> K, take pairs: List<(K, V)> = []) -
   claim every key: K { result.form_of(key) == (old form)(key) }
   claim result.has_few_gaps()
 
-  matching = Matching<K> { choose: by_form(_, form) }
+  matching = Matching<K> { choose: standardized(_, form) }
   var fields = Fields<K, V> { slots: [], matching, index: Map(), size: 0 }
   for (key, value) in take pairs { fields.add(key, value) }
   fields
@@ -104,12 +105,12 @@ pub fn Fields.add(edit self, take key: K, take value: V) {
 pub fn Fields.set(edit self, take key: K, take value: V) {
   claim never panics
   spec fields = (old self).sequence()
-  claim if places_in(fields, @matching, @form_of(old key)).first() is some(at) {
+  claim if places_in(fields, @matching, @form_of(old key)).first() is some(place) {
     identical(
       @sequence(),
-      fields[..at]
-        + [Field { key: fields[at].key, value: old value }]
-        + others_in(fields[at + 1..], @matching, @form_of(old key)),
+      fields[..place]
+        + [Field { key: fields[place].key, value: old value }]
+        + others_in(fields[place + 1..], @matching, @form_of(old key)),
     )
   } else {
     identical(@sequence(), fields + [Field { key: old key, value: old value }])
@@ -123,15 +124,15 @@ pub fn Fields.set(edit self, take key: K, take value: V) {
   spec found = slots_of(before, @matching, form)
   proof places_are_slots(before, @matching, form)
   proof values_are_in_slots(before, @matching, form)
-  edit positions = @index.get(@chosen_form(key) else key) else return @add(key, value)
-  while positions.size > 1 {
-    invariant 1 <= positions.size <= found.size and positions.items() == found[..positions.size]
+  edit key_slots = @index.get(@chosen_form(key) else key) else return @add(key, value)
+  while key_slots.size > 1 {
+    invariant 1 <= key_slots.size <= found.size and key_slots.items() == found[..key_slots.size]
     invariant @size == @slots.count(slot => slot is not none)
     invariant @slots.size == before.size
     invariant every at in 0..before.size {
       identical(
         @slots[at],
-        if holds(before[at], @matching, form) and at > found[positions.size - 1] {
+        if holds(before[at], @matching, form) and at > found[key_slots.size - 1] {
           none
         } else {
           before[at]
@@ -139,11 +140,11 @@ pub fn Fields.set(edit self, take key: K, take value: V) {
       )
     }
 
-    @slots[positions.remove(positions.size - 1)] = none
+    @slots[key_slots.remove(key_slots.size - 1)] = none
     @size -= 1
   }
 
-  edit kept = @slots[positions[0]] else panic(stale_index)
+  edit kept = @slots[key_slots[0]] else panic(stale_index)
   kept.value = value
   proof others_stay(before, @slots, @matching, form)
   proof only_slot(@slots, @matching, form, found[0])
@@ -160,8 +161,11 @@ pub fn Fields.replace_nth(edit self, key: K, n: Int, take value: V) -> V? {
   claim never panics
   spec fields = (old self).sequence()
   claim identical(result, (old self).values_of(key).get(n))
-  claim if places_in(fields, @matching, @form_of(key)).get(n) is some(at) {
-    identical(@sequence(), fields.with_item_at(at, Field { key: fields[at].key, value: old value }))
+  claim if places_in(fields, @matching, @form_of(key)).get(n) is some(place) {
+    identical(
+      @sequence(),
+      fields.with_item_at(place, Field { key: fields[place].key, value: old value }),
+    )
   } else {
     identical(@sequence(), fields)
   }
@@ -170,7 +174,7 @@ pub fn Fields.replace_nth(edit self, key: K, n: Int, take value: V) -> V? {
 
   proof values_are_in_slots(@slots, @matching, @form_of(key))
   proof places_are_slots(@slots, @matching, @form_of(key))
-  at = try @position(key, n)
+  at = try @nth_slot(key, n)
   edit field = @slots[at] else panic(stale_index)
   replaced = replace(edit field.value, value)
   proof all_keys_stay(old @slots, @slots, @matching)
@@ -192,10 +196,10 @@ pub fn Fields.edit_nth(edit self, key: K, n: Int, change: fn(edit V)) -> Bool {
     other == n or identical(@values_of(key)[other], values[other])
   }
 
-  claim if places_in(fields, @matching, @form_of(key)).get(n) is some(at) {
-    @sequence().get(at) is some(edited)
-      and identical(edited.key, fields[at].key)
-      and identical(@sequence(), fields.with_item_at(at, edited))
+  claim if places_in(fields, @matching, @form_of(key)).get(n) is some(place) {
+    @sequence().get(place) is some(edited)
+      and identical(edited.key, fields[place].key)
+      and identical(@sequence(), fields.with_item_at(place, edited))
   } else {
     identical(@sequence(), fields)
   }
@@ -204,7 +208,7 @@ pub fn Fields.edit_nth(edit self, key: K, n: Int, change: fn(edit V)) -> Bool {
 
   proof values_are_in_slots(@slots, @matching, @form_of(key))
   proof places_are_slots(@slots, @matching, @form_of(key))
-  at = @position(key, n) else return false
+  at = @nth_slot(key, n) else return false
   edit field = @slots[at] else panic(stale_index)
   change(edit field.value)
   proof all_keys_stay(old @slots, @slots, @matching)
@@ -222,8 +226,8 @@ pub fn Fields.remove_nth(edit self, key: K, n: Int) -> V? {
   claim identical(result, (old self).values_of(key).get(n))
   claim identical(
     @sequence(),
-    if places_in(fields, @matching, @form_of(key)).get(n) is some(at) {
-      fields.without(at)
+    if places_in(fields, @matching, @form_of(key)).get(n) is some(place) {
+      fields.without(place)
     } else {
       fields
     },
@@ -233,10 +237,10 @@ pub fn Fields.remove_nth(edit self, key: K, n: Int) -> V? {
   proof values_are_in_slots(@slots, @matching, @form_of(key))
   proof places_are_slots(@slots, @matching, @form_of(key))
   form = @chosen_form(key)
-  edit positions = try @index.get(form else key)
-  if not 0 <= n < positions.size { return none }
-  field = @slots[positions.remove(n)].take() else panic(stale_index)
-  if positions.is_empty() { @index.swap_remove(form else key) }
+  edit key_slots = try @index.get(form else key)
+  if not 0 <= n < key_slots.size { return none }
+  field = @slots[key_slots.remove(n)].take() else panic(stale_index)
+  if key_slots.is_empty() { @index.swap_remove(form else key) }
   @size -= 1
   proof slot_emptied(old @slots, @matching, @form_of(key), n)
   proof field_removed(old @slots, slots_of(old @slots, @matching, @form_of(key))[n])
@@ -260,19 +264,19 @@ pub fn Fields.remove(edit self, key: K) -> ignorable List<V> {
   }
 
   var values = List<V>()
-  positions = @index.swap_remove(@chosen_form(key) else key) else return values
+  key_slots = @index.swap_remove(@chosen_form(key) else key) else return values
   spec before = @slots
-  for n, at in positions {
+  for n, at in key_slots {
     invariant identical(values, values_in(live(before), @matching, form)[..n])
     invariant @size == @slots.count(slot => slot is not none)
     invariant @slots.size == before.size
-    invariant every slot in 0..before.size {
+    invariant every other in 0..before.size {
       identical(
-        @slots[slot],
-        if holds(before[slot], @matching, form) and (n == positions.size or slot < positions[n]) {
+        @slots[other],
+        if holds(before[other], @matching, form) and (n == key_slots.size or other < key_slots[n]) {
           none
         } else {
-          before[slot]
+          before[other]
         },
       )
     }
@@ -313,7 +317,7 @@ fn Fields.compact_if_sparse(edit self) {
 
   if @slots.size - @size <= @size { return }
 
-  new_slots = places_of(@slots)
+  new_slots = slots_once_compacted(@slots)
   renumber(edit @index, new_slots)
   prove every form: K {
     indexed_slots(@index, form) == slots_of(without_gaps(@slots), @matching, form)
@@ -329,8 +333,8 @@ fn Fields.compact_if_sparse(edit self) {
 // The index is edited where it is. To rebuild it, or even shrink it, would hash every key, and then
 // one long key would slow the removals of all the others.
 fn renumber<K: Key>(edit index: Map<K, Deque<Size>>, new_slots: [Size]) {
-  proved require every _, positions in index {
-    every at in positions.items() { at < new_slots.size }
+  proved require every _, key_slots in index {
+    every at in key_slots.items() { at < new_slots.size }
   }
 
   claim never panics
@@ -339,28 +343,29 @@ fn renumber<K: Key>(edit index: Map<K, Deque<Size>>, new_slots: [Size]) {
     indexed_slots(index, key) == indexed_slots(old index, key).map(at => new_slots[at])
   }
 
-  for _, edit positions in index { positions = Deque.of(positions.map(at => new_slots[at])) }
-  prove every key, positions in index {
+  for _, edit key_slots in index { key_slots = Deque.of(key_slots.map(at => new_slots[at])) }
+  prove every key, key_slots in index {
     (old index).get(key) is some(before)
-      and positions.items() == before.items().map(at => new_slots[at])
+      and key_slots.items() == before.items().map(at => new_slots[at])
   }
 }
 
-// Returns, for each slot, the number of fields before it.
-fn places_of<K, V>(slots: [Field<K, V>?]) -> List<Size> {
+// Returns the slot that each field will have once the gaps are closed, which is the number of
+// fields before it.
+fn slots_once_compacted<K, V>(slots: [Field<K, V>?]) -> List<Size> {
   claim result.size == slots.size
   claim every at in 0..slots.size { result[at] == live(slots[..at]).size }
 
-  var places = List<Size>(), fields_before: Size = 0
+  var new_slots = List<Size>(), fields_before: Size = 0
   for at, slot in slots {
-    // Each earlier slot has its place, and the fields among them have been counted.
-    invariant places.size == at and fields_before == live(slots[..at]).size
+    // Each earlier slot has its new one, and the fields among them have been counted.
+    invariant new_slots.size == at and fields_before == live(slots[..at]).size
 
-    places.push(fields_before)
+    new_slots.push(fields_before)
     if slot is not none { fields_before += 1 }
   }
 
-  places
+  new_slots
 }
 
 pub fn Fields.is_empty(self) -> Bool {
@@ -376,7 +381,7 @@ pub fn Fields.has(self, key: K) -> Bool {
   claim result == (@values_of(key).size > 0)
 
   proof values_are_in_slots(@slots, @matching, @form_of(key))
-  @positions(key) is not none
+  @key_slots(key) is not none
 }
 
 // Returns how many times a key occurs.
@@ -385,7 +390,7 @@ pub fn Fields.count(self, key: K) -> Size {
   claim result == @values_of(key).size
 
   proof values_are_in_slots(@slots, @matching, @form_of(key))
-  @positions(key)?.size else 0
+  @key_slots(key)?.size else 0
 }
 
 pub fn Fields.first(self, key: K) -> read V? {
@@ -402,8 +407,8 @@ pub fn Fields.last(self, key: K) -> read V? {
   claim identical(result, @values_of(key).last())
 
   proof values_are_in_slots(@slots, @matching, @form_of(key))
-  positions = try @positions(key)
-  @field_at(try positions.last()).value
+  key_slots = try @key_slots(key)
+  @field_at(try key_slots.last()).value
 }
 
 // Returns the value of a key's nth occurrence, counting from 0, or none if there isn't one.
@@ -413,7 +418,7 @@ pub fn Fields.nth(self, key: K, n: Int) -> read V? {
   claim identical(result, @values_of(key).get(n))
 
   proof values_are_in_slots(@slots, @matching, @form_of(key))
-  @field_at(try @position(key, n)).value
+  @field_at(try @nth_slot(key, n)).value
 }
 
 // Returns all of a key's values, in order.
@@ -425,8 +430,8 @@ pub fn Fields.all(self, key: K) -> List<read V> {
 
   proof values_are_in_slots(@slots, @matching, @form_of(key))
   var values = List<read V>()
-  positions = @positions(key) else return values
-  for at in positions { values.push(@field_at(at).value) }
+  key_slots = @key_slots(key) else return values
+  for at in key_slots { values.push(@field_at(at).value) }
   values
 }
 
@@ -439,8 +444,8 @@ pub fn Fields.occurrences(self, key: K) -> List<read Field<K, V>> {
 
   proof fields_are_in_slots(@slots, @matching, @form_of(key))
   var fields = List<read Field<K, V>>()
-  positions = @positions(key) else return fields
-  for at in positions { fields.push(@field_at(at)) }
+  key_slots = @key_slots(key) else return fields
+  for at in key_slots { fields.push(@field_at(at)) }
   fields
 }
 
@@ -477,7 +482,7 @@ pub fn Fields.keys(self) -> List<K> {
       every i in 0..j { not @matches(keys[i], keys[j]) }
     }
 
-    if slot is some(field) and @position(field.key, 0) == at { keys.push(field.key) }
+    if slot is some(field) and @nth_slot(field.key, 0) == at { keys.push(field.key) }
   }
 
   prove every key: K {
@@ -534,17 +539,17 @@ pub Iter<K, V> is Iterator {
 }
 
 // Returns the slots of a key's occurrences, or none if it has none.
-fn Fields.positions(self, key: K) -> read Deque<Size>? {
+fn Fields.key_slots(self, key: K) -> read Deque<Size>? {
   from self
 
   @index.get(@chosen_form(key) else key)
 }
 
 // Returns the slot of a key's nth occurrence.
-fn Fields.position(self, key: K, n: Int) -> Size? {
+fn Fields.nth_slot(self, key: K, n: Int) -> Size? {
   claim result == slots_of(@slots, @matching, @form_of(key)).get(n)
 
-  try (try @positions(key)).get(n)
+  try (try @key_slots(key)).get(n)
 }
 
 fn Fields.field_at(self, at: Size) -> read Field<K, V> { @slots[at] else panic(stale_index) }

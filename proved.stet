@@ -234,8 +234,9 @@ pub fn put_text(
 pub type Name = host | accept | other(Text)
 pub data Upload { file_name: Text?, bytes: List<u8> }
 
-pub fn set_host(edit form: Fields<Name, Upload>, take upload: Upload) {
-  claim form.matches(:host, :accept) or form.values_of(:accept) == (old form).values_of(:accept)
+pub fn set_host(edit fields: Fields<Name, Upload>, take upload: Upload) {
+  claim fields.matches(:host, :accept)
+    or fields.values_of(:accept) == (old fields).values_of(:accept)
 
-  form.set(:host, upload)
+  fields.set(:host, upload)
 }

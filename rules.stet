@@ -78,20 +78,20 @@ pub fn Fields.put(edit self, take key: K, take value: V, rules: Rules<K, V>) fai
   claim if values.size == 0 or rule is none { identical(@sequence(), fields + [field]) }
 
   claim if rule is some(:replaceable) { identical(@values_of(old key), [old value]) }
-  claim if rule is some(:replaceable) and places.first() is some(at) {
+  claim if rule is some(:replaceable) and places.first() is some(place) {
     identical(
       @sequence(),
-      fields[..at]
-        + [Field { key: fields[at].key, value: old value }]
-        + others_in(fields[at + 1..], @matching, @form_of(old key)),
+      fields[..place]
+        + [Field { key: fields[place].key, value: old value }]
+        + others_in(fields[place + 1..], @matching, @form_of(old key)),
     )
   }
 
   // Joining changes nothing but the value of the key's last occurrence.
-  claim if rule is some(:joinable(_)) and places.last() is some(at) {
-    @sequence().get(at) is some(joined)
-      and identical(joined.key, fields[at].key)
-      and identical(@sequence(), fields.with_item_at(at, joined))
+  claim if rule is some(:joinable(_)) and places.last() is some(place) {
+    @sequence().get(place) is some(joined)
+      and identical(joined.key, fields[place].key)
+      and identical(@sequence(), fields.with_item_at(place, joined))
   }
 
   claim if rule is some(:joinable(_)) and values.size > 0 {

@@ -165,14 +165,14 @@ spec fn others_in<K: Key + Owned, V>(
   fields.filter(field => matching.form_of(field.key) != form)
 }
 
-// Where the key occurs among the fields, in ascending order.
+// The key's places among the fields, in ascending order.
 spec fn places_in<K: Key + Owned, V>(
   fields: [Field<K, V>],
   matching: Matching<K>,
   form: K,
 ) -> List<Int> {
-  claim every at in result {
-    0 <= at < fields.size and matching.form_of(fields[at].key) == form
+  claim every place in result {
+    0 <= place < fields.size and matching.form_of(fields[place].key) == form
   }
 
   if fields.size == 0 { return [] }

@@ -8,7 +8,7 @@ spec fn holds<K: Key + Owned, V>(slot: Field<K, V>?, matching: Matching<K>, form
 
 // What the index says of the key that has a standard form.
 spec fn indexed_slots<K: Key>(index: Map<K, Deque<Size>>, form: K) -> List<Size> {
-  if index.get(form) is some(positions) { positions.items() } else { [] }
+  if index.get(form) is some(key_slots) { key_slots.items() } else { [] }
 }
 
 // What the index ought to say of it.

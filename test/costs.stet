@@ -6,9 +6,9 @@ import tasks
 import ordered_fields { Fields, Repeat, Rules, header_form, joined_by }
 import ../tests/joins { bracket }
 
-type Form = Fields<Text, Text>
+type Headers = Fields<Text, Text>
 
-// The ways in which the rest of a form can be large.
+// The ways in which the rest of a collection can be large.
 type Bystanders = long_key | long_value | many_keys | many_repeats | many_removed_keys
 
 type Choice = exact | any_case
@@ -24,18 +24,18 @@ fn check_job(job: Str, memory: Int = 256 << 20, run: concurrent fn() -> Bool) {
   if not is_right { panic("{job}: wrong answer") }
 }
 
-// A sender's form has one very long name, and the program moves each repeat to the end.
+// A sender gives one very long name, and the program moves each repeat to the end.
 fn move_repeats_beside_a_long_key(choice: Choice) -> Bool {
-  var form = form_of(:long_key, choice)
+  var fields = bystander_fields(:long_key, choice)
   for n in 0..100_000 {
-    form.remove("page")
-    form.add("page", "{n}")
+    fields.remove("page")
+    fields.add("page", "{n}")
   }
 
-  form.size == 2 and form.all("page") == ["99999"]
+  fields.size == 2 and fields.all("page") == ["99999"]
 }
 
-fn form_of(bystanders: Bystanders, choice: Choice) -> Form {
+fn bystander_fields(bystanders: Bystanders, choice: Choice) -> Headers {
   pairs: List<(Text, Text)> = match bystanders {
     :long_key => [("x".repeat(8 << 20), "")]
     :long_value => [("x", "x".repeat(8 << 20))]
@@ -43,65 +43,70 @@ fn form_of(bystanders: Bystanders, choice: Choice) -> Form {
     :many_repeats => List.filled_by(100_000, n => ("x", "{n}"))
   }
 
-  var form = if choice is :exact { Form.of(pairs) } else { Form.matched_by(header_form, pairs) }
-  if bystanders is :many_removed_keys {
-    for key in form.keys() { form.remove(key) }
+  var fields = if choice is :exact {
+    Headers.of(pairs)
+  } else {
+    Headers.matched_by(header_form, pairs)
   }
 
-  form
+  if bystanders is :many_removed_keys {
+    for key in fields.keys() { fields.remove(key) }
+  }
+
+  fields
 }
 
 // Makes every call that names a key, in a random order, on keys that the bystanders don't have.
 fn call_at_random_beside(bystanders: Bystanders, choice: Choice) -> Bool {
   spellings = if choice is :exact { keys } else { keys + keys.map(key => key.upper_ascii()) }
-  var form = form_of(bystanders, choice), rng = random.new(1)
+  var fields = bystander_fields(bystanders, choice), rng = random.new(1)
   for _ in 0..500_000 {
     key = spellings[rng.below(spellings.size)]
     n = rng.below(2)
     match Call.all[rng.below(Call.all.size)] {
-      :add => form.add(key, "v")
-      :put => form.put(key, "v", rules) catch _ { return false }
-      :set => form.set(key, "v")
-      :replace_nth => _ = form.replace_nth(key, n, "v")
-      :edit_nth => _ = form.edit_nth(key, n, (edit value) => value.add("!"))
-      :remove_nth => _ = form.remove_nth(key, n)
-      :remove => form.remove(key)
-      :look_up => if not lookups_agree(form, key, n) { return false }
+      :add => fields.add(key, "v")
+      :put => fields.put(key, "v", rules) catch _ { return false }
+      :set => fields.set(key, "v")
+      :replace_nth => _ = fields.replace_nth(key, n, "v")
+      :edit_nth => _ = fields.edit_nth(key, n, (edit value) => value.add("!"))
+      :remove_nth => _ = fields.remove_nth(key, n)
+      :remove => fields.remove(key)
+      :look_up => if not lookups_agree(fields, key, n) { return false }
     }
   }
 
-  for key in keys { form.remove(key) }
-  form == form_of(bystanders, choice)
+  for key in keys { fields.remove(key) }
+  fields == bystander_fields(bystanders, choice)
 }
 
-fn lookups_agree(form: Form, key: Text, n: Int) -> Bool {
-  values = form.all(key)
-  form.count(key) == values.size
-    and form.occurrences(key).size == values.size
-    and form.has(key) == not values.is_empty()
-    and form.first(key) == values.first()
-    and form.last(key) == values.last()
-    and form.nth(key, n) == values.get(n)
+fn lookups_agree(fields: Headers, key: Text, n: Int) -> Bool {
+  values = fields.all(key)
+  fields.count(key) == values.size
+    and fields.occurrences(key).size == values.size
+    and fields.has(key) == not values.is_empty()
+    and fields.first(key) == values.first()
+    and fields.last(key) == values.last()
+    and fields.nth(key, n) == values.get(n)
 }
 
 // If each key kept the room for the repeats that it once had, this would need 16 MB.
 fn set_each_key_after_many_repeats() -> Bool {
-  var form = Fields<Int, Int>.new()
+  var fields = Fields<Int, Int>.new()
   for key in 0..1000 {
-    for n in 0..2000 { form.add(key, n) }
-    form.set(key, 0)
+    for n in 0..2000 { fields.add(key, n) }
+    fields.set(key, 0)
   }
 
-  form.size == 1000
+  fields.size == 1000
 }
 
 // Only a collection that has a form needs to pass over the rules.
 fn use_many_rules_with_exact_keys() -> Bool {
   many = Rules<Int, Int>.of_pairs(List.filled_by(100_000, key => (key, :replaceable)))
-  var form = Fields<Int, Int>.new()
+  var fields = Fields<Int, Int>.new()
   for n in 0..100_000 {
-    form.put(99_999, n, many) catch _ { return false }
-    map = form.collapse(many) catch _ { return false }
+    fields.put(99_999, n, many) catch _ { return false }
+    map = fields.collapse(many) catch _ { return false }
     if map[99_999] != n { return false }
   }
 
@@ -116,24 +121,24 @@ fn add_weighted(edit total: Int, amount: Int, weights: [Int]) { total += weights
 fn put_with_large_tables() -> Bool {
   ones = List.filled(1_000_000, 1)
   weighted = Rules<Int, Int>.of_pairs([(0, :joinable(add_weighted(_, _, ones)))])
-  var form = Fields<Int, Int>.matched_by(unaliased(_, ones), [(0, 0)])
+  var fields = Fields<Int, Int>.matched_by(unaliased(_, ones), [(0, 0)])
   for key in 0..100_000 {
-    form.put(key, key, weighted) catch _ { return false }
-    form.retain(_ => true)
+    fields.put(key, key, weighted) catch _ { return false }
+    fields.retain(_ => true)
   }
 
-  form.all(7) == [100_000]
+  fields.all(7) == [100_000]
 }
 
 // Running this join on so many values would take far longer than the job is given.
 fn refuse_beside_a_slow_join() -> Bool {
   slow = Rules<Text, Text>.of_pairs([("host", :single), ("n", :joinable(bracket))])
-  var form = Form.new(), refusals = List<List<Repeat<Text>>>()
-  for _ in 0..200_000 { form.add("n", "0123456789") }
-  for host in ["a", "b"] { form.add("host", host) }
+  var fields = Headers.new(), refusals = List<List<Repeat<Text>>>()
+  for _ in 0..200_000 { fields.add("n", "0123456789") }
+  for host in ["a", "b"] { fields.add("host", host) }
 
-  _ = form.collapse(slow) catch e { refusals.push(e.repeats) }
-  form.collapse_in_place(slow) catch e { refusals.push(e.repeats) }
+  _ = fields.collapse(slow) catch e { refusals.push(e.repeats) }
+  fields.collapse_in_place(slow) catch e { refusals.push(e.repeats) }
   hosts = Repeat<Text> { key: "host", count: 2, is_single: true }
   refusals == [[hosts], [hosts]]
 }

@@ -3,7 +3,7 @@
 import ordered_fields { Fields, Rules, header_form, joined_by }
 import ../tests/joins { add_up }
 
-type Form = Fields<Text, Text>
+type Headers = Fields<Text, Text>
 
 const total = 1_000_000
 
@@ -14,10 +14,10 @@ fn timed(job: Str, run: fn() -> Bool) {
 }
 
 // Gives each key its turn, so that every key's repeats are spread over the whole sequence.
-fn interleaved(keys: [Text]) -> Form {
-  var form = Form.new()
-  for n in 0..total { form.add(keys[n % keys.size], "{n}") }
-  form
+fn interleaved(keys: [Text]) -> Headers {
+  var fields = Headers.new()
+  for n in 0..total { fields.add(keys[n % keys.size], "{n}") }
+  fields
 }
 
 fn run_calls(key_count: Size) {
@@ -25,28 +25,28 @@ fn run_calls(key_count: Size) {
   keys = List.filled_by(key_count, n => "key-{n}")
   rules = Rules<Text, Text>.of(keys, key => (copy key, joined_by(",")))
   repeats = total / key_count
-  var form = Form.new()
+  var fields = Headers.new()
 
   timed("  add", () => {
-    form = interleaved(keys)
-    form.size == total
+    fields = interleaved(keys)
+    fields.size == total
   })
 
   timed("  read each occurrence", () => {
     for n in 0..total {
-      if form.nth(keys[n % key_count], n / key_count) != "{n}" { return false }
+      if fields.nth(keys[n % key_count], n / key_count) != "{n}" { return false }
     }
 
-    keys.all(key => form.all(key).size == repeats)
+    keys.all(key => fields.all(key).size == repeats)
   })
 
   timed("  collapse", () => {
-    map = form.collapse(rules) catch _ { return false }
+    map = fields.collapse(rules) catch _ { return false }
     map.size == key_count and map[keys[0]].count(",") == repeats - 1
   })
 
   timed("  collapse with no rules", () => {
-    map = form.collapse(Rules<Text, Text>()) catch e {
+    map = fields.collapse(Rules<Text, Text>()) catch e {
       return repeats > 1 and e.repeats.size == key_count
     }
 
@@ -54,72 +54,72 @@ fn run_calls(key_count: Size) {
   })
 
   timed("  list and compare", () => {
-    form == Form.of(form.list().map(field => (copy field.key, copy field.value)))
+    fields == Headers.of(fields.list().map(field => (copy field.key, copy field.value)))
   })
 
   timed("  edit each occurrence", () => {
     for n in 0..total {
-      if not form.edit_nth(keys[n % key_count], n / key_count, (edit value) => value.add("!")) {
+      if not fields.edit_nth(keys[n % key_count], n / key_count, (edit value) => value.add("!")) {
         return false
       }
     }
 
-    form.iter().all(field => field.value.ends_with("!"))
+    fields.iter().all(field => field.value.ends_with("!"))
   })
 
   timed("  replace each occurrence", () => {
     for n in 0..total {
-      if form.replace_nth(keys[n % key_count], n / key_count, "") != "{n}!" { return false }
+      if fields.replace_nth(keys[n % key_count], n / key_count, "") != "{n}!" { return false }
     }
 
-    form.iter().all(field => field.value.is_empty())
+    fields.iter().all(field => field.value.is_empty())
   })
 
   timed("  put a joinable value", () => {
     for n in 0..total {
-      form.put(keys[n % key_count], "", rules) catch _ { return false }
+      fields.put(keys[n % key_count], "", rules) catch _ { return false }
     }
 
-    form.size == total and form.last(keys[0])?.size == repeats
+    fields.size == total and fields.last(keys[0])?.size == repeats
   })
 
   timed("  remove each occurrence, oldest first", () => {
     for n in 0..total {
-      if form.remove_nth(keys[n % key_count], 0) is none { return false }
+      if fields.remove_nth(keys[n % key_count], 0) is none { return false }
     }
 
-    form.is_empty()
+    fields.is_empty()
   })
 
-  form = interleaved(keys)
+  fields = interleaved(keys)
   timed("  remove each occurrence, newest first", () => {
     for n in reverse 0..total {
-      if form.remove_nth(keys[n % key_count], n / key_count) != "{n}" { return false }
+      if fields.remove_nth(keys[n % key_count], n / key_count) != "{n}" { return false }
     }
 
-    form.is_empty()
+    fields.is_empty()
   })
 
-  form = interleaved(keys)
+  fields = interleaved(keys)
   timed("  retain a tenth", () => {
-    form.retain(field => field.value.ends_with("0"))
-    form.size == total / 10
+    fields.retain(field => field.value.ends_with("0"))
+    fields.size == total / 10
   })
 
-  form = interleaved(keys)
+  fields = interleaved(keys)
   timed("  set each key", () => {
-    for key in keys { form.set(key, "new") }
-    form.size == key_count and form.keys() == keys
+    for key in keys { fields.set(key, "new") }
+    fields.size == key_count and fields.keys() == keys
   })
 
-  form = interleaved(keys)
+  fields = interleaved(keys)
   timed("  collapse in place", () => {
-    form.collapse_in_place(rules) catch _ { return false }
-    form.size == key_count and form.first(keys[0])?.count(",") == repeats - 1
+    fields.collapse_in_place(rules) catch _ { return false }
+    fields.size == key_count and fields.first(keys[0])?.count(",") == repeats - 1
   })
 
-  form = interleaved(keys)
-  timed("  remove each key", () => keys.all(key => form.remove(key).size == repeats))
+  fields = interleaved(keys)
+  timed("  remove each key", () => keys.all(key => fields.remove(key).size == repeats))
 }
 
 const name = "abcdefghijklmnopqrst"
@@ -184,7 +184,7 @@ fn run_many_rules(key_count: Size) {
   Console.print("{key_count} keys, each with a rule in capitals")
   keys = List.filled_by(key_count, n => "key-{n}")
   rules = Rules<Text, Text>.of(keys, key => (key.upper_ascii(), :replaceable))
-  var headers = Form.matched_by(header_form)
+  var headers = Headers.matched_by(header_form)
   for value in ["earlier", "later"] {
     for key in keys { headers.add(key, value) }
   }
@@ -196,7 +196,7 @@ fn run_many_rules(key_count: Size) {
 
   timed("  collapse in place", () => {
     headers.collapse_in_place(rules) catch _ { return false }
-    headers == Form.of(keys.map(key => (copy key, "later")))
+    headers == Headers.of(keys.map(key => (copy key, "later")))
   })
 }
 

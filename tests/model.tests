@@ -62,7 +62,7 @@ fn values_of(model: Model, key: Name) -> List<Text> {
   fields_of(model, key).map(field => field.value)
 }
 
-fn position_of(model: Model, key: Name, n: Int) -> Int? {
+fn place_of(model: Model, key: Name, n: Int) -> Int? {
   var seen = 0
   for at, field in model.fields {
     if not model.matches(field.key, key) { continue }
@@ -105,9 +105,9 @@ fn is_ambiguous_in(model: Model, key: Name, policies: Policies) -> Bool {
 }
 
 fn set_in(edit model: Model, key: Name, value: Str) {
-  at = position_of(model, key, 0) else return model.fields.push(Field { key, value })
+  at = place_of(model, key, 0) else return model.fields.push(Field { key, value })
   model.fields[at].value = value
-  while position_of(model, key, 1) is some(later) { model.fields.remove(later) }
+  while place_of(model, key, 1) is some(later) { model.fields.remove(later) }
 }
 
 // Returns false if the field is refused.
@@ -174,16 +174,16 @@ fn take_step(
     }
     :replace_nth(key, n) => {
       expect fields.replace_nth(key, n, value) == values_of(model, key).get(n)
-      if position_of(model, key, n) is some(at) { model.fields[at].value = value }
+      if place_of(model, key, n) is some(at) { model.fields[at].value = value }
     }
     :edit_nth(key, n) => {
-      found = position_of(model, key, n)
+      found = place_of(model, key, n)
       expect fields.edit_nth(key, n, (edit text) => text.add(value)) == (found is not none)
       if found is some(at) { model.fields[at].value.add(value) }
     }
     :remove_nth(key, n) => {
       expect fields.remove_nth(key, n) == values_of(model, key).get(n)
-      if position_of(model, key, n) is some(at) { model.fields.remove(at) }
+      if place_of(model, key, n) is some(at) { model.fields.remove(at) }
     }
     :remove(key) => {
       expect fields.remove(key) == values_of(model, key)
