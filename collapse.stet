@@ -106,12 +106,11 @@ pub fn Fields.collapse<K, V: Owned + Copy>(self, rules: Rules<K, V>) -> Map<K, V
     }
   }
 
-  chosen_rules = @rules_by_form(rules)
-  by_form = chosen_rules else rules
-  prove every key: K { @offends_by_form(key, by_form) == @offends(key, rules) }
+  rulings = @rulings(rules)
+  prove every key: K { @offends_by_form(key, rulings) == @offends(key, rules) }
 
   // A join may panic or be slow, so every key is checked before any is joined.
-  repeats = @offending_repeats(rules, by_form)
+  repeats = @offending_repeats(rulings)
   if not repeats.is_empty() { fail Repeats { repeats } }
 
   var map = Map<K, V>()
@@ -141,14 +140,14 @@ pub fn Fields.collapse<K, V: Owned + Copy>(self, rules: Rules<K, V>) -> Map<K, V
 
     chosen = @chosen_form(key)
     form = chosen else key
-    value = @one_value(key, form, by_form) else panic("a listed key has a value")
-    prove identical(some(value), collapsed(@values_of(key), by_form.get(form))) by {
-      unfold collapsed(@values_of(key), by_form.get(form)) 1
+    value = @one_value(key, form, rulings) else panic("a listed key has a value")
+    prove identical(some(value), collapsed(@values_of(key), rulings.get(form).rule())) by {
+      unfold collapsed(@values_of(key), rulings.get(form).rule()) 1
     }
 
-    prove identical(by_form.get(form), @rule_for(key, rules))
+    prove identical(rulings.get(form).rule(), @rule_for(key, rules))
     prove identical(
-      collapsed(@values_of(key), by_form.get(form)),
+      collapsed(@values_of(key), rulings.get(form).rule()),
       collapsed(@values_of(key), @rule_for(key, rules)),
     )
     prove identical(some(value), collapsed(@values_of(key), @rule_for(key, rules)))
@@ -232,17 +231,17 @@ pub fn Fields.collapse_in_place<K, V: Owned + Copy>(edit self, rules: Rules<K, V
   }
 }
 
-// Returns the repeats that stop a collapse. `by_form` has the rules under their standard forms.
-fn Fields.offending_repeats(self, rules: Rules<K, V>, by_form: Rules<K, V>) -> List<Repeat<K>> {
-  // A `proved require` that tied `by_form` to `rules` would fail test/never_panics.sh.
-  claim result.is_empty() == every key: K { not @offends_by_form(key, by_form) }
+// Returns the repeats that stop a collapse.
+fn Fields.offending_repeats(self, rulings: Rulings<K, V>) -> List<Repeat<K>> {
+  // A `proved require` that tied `rulings` to the rules would fail test/never_panics.sh.
+  claim result.is_empty() == every key: K { not @offends_by_form(key, rulings) }
   claim every key: K {
-    @offends_by_form(key, by_form) == result.any(repeat => repeat.key == @form_of(key))
+    @offends_by_form(key, rulings) == result.any(repeat => repeat.key == @form_of(key))
   }
 
   claim identical(
     result.map(repeat => repeat.key),
-    @forms_of(@key_order().filter(key => @offends_by_form(key, by_form))),
+    @forms_of(@key_order().filter(key => @offends_by_form(key, rulings))),
   )
   claim every j in 0..result.size {
     every i in 0..j { result[i].key != result[j].key }
@@ -250,8 +249,8 @@ fn Fields.offending_repeats(self, rules: Rules<K, V>, by_form: Rules<K, V>) -> L
 
   claim every repeat in result {
     repeat.count == values_in(@sequence(), @matching, repeat.key).size
-      and repeat.is_single == single_in(rules, @matching, repeat.key)
-      and repeat.is_ambiguous == (by_form.has(repeat.key) and not repeat.is_single)
+      and repeat.is_single == (rulings.get(repeat.key) is :declared(:single))
+      and repeat.is_ambiguous == (rulings.get(repeat.key) is :ambiguous)
   }
 
   prove every key: K {
@@ -262,30 +261,28 @@ fn Fields.offending_repeats(self, rules: Rules<K, V>, by_form: Rules<K, V>) -> L
 
   // The index isn't in order, but it's much the quickest way to see that nothing offends.
   var repeats = List<Repeat<K>>()
-  if not @index.any((form, key_slots) => is_offending(form, key_slots.size, by_form)) {
-    prove every key: K { not @offends_by_form(key, by_form) }
+  if not @index.any((form, key_slots) => is_offending(form, key_slots.size, rulings)) {
+    prove every key: K { not @offends_by_form(key, rulings) }
     return repeats
   }
 
-  chosen_singles = @single_rules_by_form(rules)
-  singles = chosen_singles else rules
   keys = @keys()
   for at, key in keys {
     spec done = keys[..at]
 
     invariant identical(
       repeats.map(repeat => repeat.key),
-      @forms_of(done.filter(other => @offends_by_form(other, by_form))),
+      @forms_of(done.filter(other => @offends_by_form(other, rulings))),
     )
     invariant every other: K {
       repeats.any(repeat => repeat.key == @form_of(other))
-        == (@forms_of(done).has(@form_of(other)) and @offends_by_form(other, by_form))
+        == (@forms_of(done).has(@form_of(other)) and @offends_by_form(other, rulings))
     }
 
     invariant every repeat in repeats {
       repeat.count == values_in(@sequence(), @matching, repeat.key).size
-        and repeat.is_single == single_in(rules, @matching, repeat.key)
-        and repeat.is_ambiguous == (by_form.has(repeat.key) and not repeat.is_single)
+        and repeat.is_single == (rulings.get(repeat.key) is :declared(:single))
+        and repeat.is_ambiguous == (rulings.get(repeat.key) is :ambiguous)
     }
 
     invariant every repeat in repeats { @forms_of(done).has(repeat.key) }
@@ -298,9 +295,10 @@ fn Fields.offending_repeats(self, rules: Rules<K, V>, by_form: Rules<K, V>) -> L
     chosen = @chosen_form(key)
     form = chosen else key
     count = @count(key)
-    if is_offending(form, count, by_form) {
-      is_single = singles.get(form) is some(:single)
-      is_ambiguous = not is_single and by_form.has(form)
+    if is_offending(form, count, rulings) {
+      ruling = rulings.get(form)
+      is_single = ruling is :declared(:single)
+      is_ambiguous = ruling is :ambiguous
       repeats.push(Repeat { key: form, count, is_single, is_ambiguous })
     }
   }
@@ -308,18 +306,17 @@ fn Fields.offending_repeats(self, rules: Rules<K, V>, by_form: Rules<K, V>) -> L
   repeats
 }
 
-fn is_offending<K: Key, V>(form: K, count: Size, by_form: Rules<K, V>) -> Bool {
-  count > 1 and by_form.get(form) is none | some(:single)
+fn is_offending<K: Key, V>(form: K, count: Size, rulings: Rulings<K, V>) -> Bool {
+  count > 1 and rulings.get(form) is :undeclared | :declared(:single) | :ambiguous
 }
 
 // Returns the value that a key collapses to, if it doesn't offend. It's none if the key is absent.
-fn Fields.one_value<K, V: Owned + Copy>(self, key: K, form: K, by_form: Rules<K, V>) -> V? {
+fn Fields.one_value<K, V: Owned + Copy>(self, key: K, form: K, rulings: Rulings<K, V>) -> V? {
   claim (result is none) == (@values_of(key).size == 0)
-  claim identical(result, collapsed(@values_of(key), by_form.get(form)))
+  claim identical(result, collapsed(@values_of(key), rulings.get(form).rule()))
 
   if @count(key) <= 1 { return try @first(key) }
-  rule = by_form.get(form)
-  some(:joinable(join)) = rule else return try @last(key)
+  :declared(:joinable(join)) = rulings.get(form) else return try @last(key)
 
   values = @all(key)
   var joined: V = values[0]
@@ -330,7 +327,7 @@ fn Fields.one_value<K, V: Owned + Copy>(self, key: K, form: K, by_form: Rules<K,
     join(edit joined, value)
   }
 
-  prove identical(some(joined), collapsed(@values_of(key), rule))
+  prove identical(some(joined), collapsed(@values_of(key), rulings.get(form).rule()))
 
   joined
 }

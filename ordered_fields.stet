@@ -3,7 +3,7 @@
 
 pub module
 
-part matching, rules, collapse, terms, proofs/slots, proofs/edits, proofs/joins
+part matching, rules, rulings, collapse, terms, proofs/slots, proofs/edits, proofs/joins
 
 const stale_index = "the index only has slots that hold a field"
 

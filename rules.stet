@@ -106,77 +106,12 @@ pub fn Fields.put(edit self, take key: K, take value: V, rules: Rules<K, V>) fai
   count = @count(key)
   if count == 0 { return @add(key, value) }
 
-  (found, is_ambiguous) = @find_rule(key, rules, if_several: :single)
-  match found {
-    none => @add(key, value)
-    some(:single) => fail Duplicate { key: @chosen_form(key) else key, is_ambiguous }
-    some(:replaceable) => @set(key, value)
-    some(:joinable(join)) => _ = @edit_nth(key, count - 1, (edit last) => join(edit last, value))
+  match @ruling_for(key, rules) {
+    :undeclared => @add(key, value)
+    :declared(:single) => fail Duplicate { key: @chosen_form(key) else key }
+    :ambiguous => fail Duplicate { key: @chosen_form(key) else key, is_ambiguous: true }
+    :declared(:replaceable) => @set(key, value)
+    :declared(:joinable(join)) =>
+      _ = @edit_nth(key, count - 1, (edit last) => join(edit last, value))
   }
-}
-
-// Returns the rule that a key is held to, and whether the key is ambiguous. If a form was chosen,
-// that takes a pass over the rules. The rule is lent, since a join's arguments may be large, and so
-// the caller supplies `if_several`.
-fn Fields.find_rule(
-  self,
-  key: K,
-  rules: Rules<K, V>,
-  if_several: Rule<V>,
-) -> (read Rule<V>?, Bool) {
-  from rules, if_several
-  proved require if_several is :single
-  claim identical(result.0, @rule_for(key, rules))
-  claim result.1 == @is_ambiguous(key, rules)
-
-  // This follows, but saves a caller's proof from having to find it.
-  claim @matching.is_chosen() or identical(result.0, rules.get(key))
-
-  if not @matching.is_chosen() { return (rules.get(key), false) }
-  form = @chosen_form(key) else key
-  var found: read Rule<V>? = none, is_ambiguous = false
-  for declared, rule in rules {
-    // A rule that says single ends the search.
-    invariant found is not some(:single)
-
-    if (@chosen_form(declared) else declared) != form { continue }
-    if rule is :single { return (rule, false) }
-    if found is not none { is_ambiguous = true }
-    found = rule
-  }
-
-  if is_ambiguous { (if_several, true) } else { (found, false) }
-}
-
-// Returns the rules under their keys' standard forms, so that a collapse needn't pass over them for
-// each key. A key with several is held to `:single`. If no form was chosen, the rules will do as
-// they are, and this returns none.
-fn Fields.rules_by_form(self, rules: Rules<K, V>) -> Rules<K, V>? {
-  claim every form: K {
-    identical((result else rules).get(form), rule_in(rules, @matching, form))
-  }
-
-  if not @matching.is_chosen() { return none }
-  var by_form = Rules<K, V>()
-  for declared, rule in rules {
-    form = @chosen_form(declared) else declared
-    by_form[form] = if by_form.has(form) { :single } else { rule }
-  }
-
-  by_form
-}
-
-// The same for just the rules that say single, which tells a single key from an ambiguous one.
-fn Fields.single_rules_by_form(self, rules: Rules<K, V>) -> Rules<K, V>? {
-  claim every form: K {
-    ((result else rules).get(form) is some(:single)) == single_in(rules, @matching, form)
-  }
-
-  if not @matching.is_chosen() { return none }
-  var singles = Rules<K, V>()
-  for declared, rule in rules {
-    if rule is :single { singles[@chosen_form(declared) else declared] = :single }
-  }
-
-  singles
 }

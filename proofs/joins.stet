@@ -12,6 +12,6 @@ spec fn collapsed<V: Owned + Copy>(values: [V], rule: Rule<V>?) -> V? {
 }
 
 // This is `offends`, for rules that are already under their standard forms.
-spec fn Fields.offends_by_form(self, key: K, by_form: Rules<K, V>) -> Bool {
-  @values_of(key).size > 1 and by_form.get(@form_of(key)) is none | some(:single)
+spec fn Fields.offends_by_form(self, key: K, rulings: Rulings<K, V>) -> Bool {
+  @values_of(key).size > 1 and rulings.get(@form_of(key)).rule() is none | some(:single)
 }
