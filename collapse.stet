@@ -107,65 +107,19 @@ pub fn Fields.collapse<K, V: Owned + Copy>(self, rules: Rules<K, V>) -> Map<K, V
   }
 
   rulings = @rulings(rules)
-  prove every key: K { @offends_by_form(key, rulings) == @offends(key, rules) }
+
+  // The steps below speak of standard forms and rulings, and the claims above of keys and rules.
+  proof same_keys_offend(self, @key_order(), rules, rulings)
 
   // A join may panic or be slow, so every key is checked before any is joined.
   repeats = @offending_repeats(rulings)
   if not repeats.is_empty() { fail Repeats { repeats } }
 
-  var map = Map<K, V>()
-  keys = @keys()
-  for at, key in keys {
-    spec done = keys[..at]
+  map = @one_value_each(rulings)
 
-    invariant identical(map.keys(), @forms_of(done))
-    invariant every other: K {
-      map.has(@form_of(other)) == @forms_of(done).has(@form_of(other))
-    }
-
-    invariant every other: K {
-      if map.has(@form_of(other)) {
-        identical(map.get(@form_of(other)), collapsed(@values_of(other), @rule_for(other, rules)))
-      }
-    }
-
-    prove not @forms_of(done).has(@form_of(key))
-    prove identical(@forms_of(keys[..at + 1]), @forms_of(done) + [@form_of(key)])
-    prove every other: K {
-      if @matches(other, key) {
-        identical(@values_of(other), @values_of(key))
-          and identical(@rule_for(other, rules), @rule_for(key, rules))
-      }
-    }
-
-    chosen = @chosen_form(key)
-    form = chosen else key
-    value = @one_value(key, form, rulings) else panic("a listed key has a value")
-    prove identical(some(value), collapsed(@values_of(key), rulings.get(form).rule())) by {
-      unfold collapsed(@values_of(key), rulings.get(form).rule()) 1
-    }
-
-    prove identical(rulings.get(form).rule(), @rule_for(key, rules))
-    prove identical(
-      collapsed(@values_of(key), rulings.get(form).rule()),
-      collapsed(@values_of(key), @rule_for(key, rules)),
-    )
-    prove identical(some(value), collapsed(@values_of(key), @rule_for(key, rules)))
-    prove every other: K {
-      if @matches(other, key) {
-        identical(some(value), collapsed(@values_of(other), @rule_for(other, rules)))
-      }
-    }
-
-    map[form] = value
-  }
-
-  prove every key: K { map.has(@form_of(key)) == (@values_of(key).size > 0) }
+  // The claims about each kind of rule all follow from this.
   prove every key: K {
     identical(map.get(@form_of(key)), collapsed(@values_of(key), @rule_for(key, rules)))
-  } by {
-    unfold collapsed(@values_of(key), @rule_for(key, rules)) 2
-    cases map.has(@form_of(key))
   }
 
   map
@@ -224,6 +178,7 @@ pub fn Fields.collapse_in_place<K, V: Owned + Copy>(edit self, rules: Rules<K, V
       }
     }
 
+    // The key isn't there yet, so adding it gives it one value and puts it last among the keys.
     prove not @forms_of(keys[..at]).has(@form_of(keys[at]))
     prove identical(@forms_of(keys[..at + 1]), @forms_of(keys[..at]) + [@form_of(keys[at])])
     proof new_key_added(@sequence(), @matching, Field { key: keys[at], value })
@@ -231,103 +186,138 @@ pub fn Fields.collapse_in_place<K, V: Owned + Copy>(edit self, rules: Rules<K, V
   }
 }
 
+// The steps of a collapse name each key by its standard form, and read the index directly. The
+// calls that take a key won't do, since they would take the form of that form.
+//
+// Their claims hold for any rulings, and only `collapse` ties those to the rules. Don't state that
+// tie here in a `proved require`. One left the package proving, but users could no longer release a
+// program that says `must not panic`. test/never_panics.sh has such a program.
+
 // Returns the repeats that stop a collapse.
 fn Fields.offending_repeats(self, rulings: Rulings<K, V>) -> List<Repeat<K>> {
-  // A `proved require` that tied `rulings` to the rules would fail test/never_panics.sh.
-  claim result.is_empty() == every key: K { not @offends_by_form(key, rulings) }
-  claim every key: K {
-    @offends_by_form(key, rulings) == result.any(repeat => repeat.key == @form_of(key))
+  claim result.is_empty() == every form: K { not @offends_under(form, rulings) }
+  claim every form: K {
+    @offends_under(form, rulings) == result.any(repeat => repeat.key == form)
   }
 
   claim identical(
     result.map(repeat => repeat.key),
-    @forms_of(@key_order().filter(key => @offends_by_form(key, rulings))),
+    @forms_of(@key_order()).filter(form => @offends_under(form, rulings)),
   )
   claim every j in 0..result.size {
     every i in 0..j { result[i].key != result[j].key }
   }
 
   claim every repeat in result {
-    repeat.count == values_in(@sequence(), @matching, repeat.key).size
+    repeat.count == @values_under(repeat.key).size
       and repeat.is_single == (rulings.get(repeat.key) is :declared(:single))
       and repeat.is_ambiguous == (rulings.get(repeat.key) is :ambiguous)
   }
 
-  prove every key: K {
-    indexed_slots(@index, @form_of(key)).size == @values_of(key).size
-  } by {
-    values_are_in_slots(@slots, @matching, @form_of(key))
+  // The index has each key's count.
+  prove every form: K { indexed_slots(@index, form).size == @values_under(form).size } by {
+    values_are_in_slots(@slots, @matching, form)
   }
 
   // The index isn't in order, but it's much the quickest way to see that nothing offends.
   var repeats = List<Repeat<K>>()
-  if not @index.any((form, key_slots) => is_offending(form, key_slots.size, rulings)) {
-    prove every key: K { not @offends_by_form(key, rulings) }
+  if not @index.any(
+    (form, key_slots) => key_slots.size > 1 and rulings.get(form).stops_collapse()
+  ) {
     return repeats
   }
 
-  keys = @keys()
-  for at, key in keys {
-    spec done = keys[..at]
+  for at, form in take @forms() {
+    spec done = @forms_of(@key_order())[..at]
 
     invariant identical(
       repeats.map(repeat => repeat.key),
-      @forms_of(done.filter(other => @offends_by_form(other, rulings))),
+      done.filter(other => @offends_under(other, rulings)),
     )
-    invariant every other: K {
-      repeats.any(repeat => repeat.key == @form_of(other))
-        == (@forms_of(done).has(@form_of(other)) and @offends_by_form(other, rulings))
-    }
-
     invariant every repeat in repeats {
-      repeat.count == values_in(@sequence(), @matching, repeat.key).size
+      repeat.count == @values_under(repeat.key).size
         and repeat.is_single == (rulings.get(repeat.key) is :declared(:single))
         and repeat.is_ambiguous == (rulings.get(repeat.key) is :ambiguous)
     }
 
-    invariant every repeat in repeats { @forms_of(done).has(repeat.key) }
-    invariant every j in 0..repeats.size {
-      every i in 0..j { repeats[i].key != repeats[j].key }
-    }
-
-    prove not @forms_of(done).has(@form_of(key))
-    prove identical(@forms_of(keys[..at + 1]), @forms_of(done) + [@form_of(key)])
-    chosen = @chosen_form(key)
-    form = chosen else key
-    count = @count(key)
-    if is_offending(form, count, rulings) {
-      ruling = rulings.get(form)
+    count = @index.get(form)?.size else 0
+    if count <= 1 { continue }
+    ruling = rulings.get(form)
+    if ruling.stops_collapse() {
       is_single = ruling is :declared(:single)
-      is_ambiguous = ruling is :ambiguous
-      repeats.push(Repeat { key: form, count, is_single, is_ambiguous })
+      repeats.push(Repeat { key: form, count, is_single, is_ambiguous: ruling is :ambiguous })
     }
   }
 
   repeats
 }
 
-fn is_offending<K: Key, V>(form: K, count: Size, rulings: Rulings<K, V>) -> Bool {
-  count > 1 and rulings.get(form) is :undeclared | :declared(:single) | :ambiguous
+// Says whether a key with this ruling offends if it's repeated.
+fn Ruling.stops_collapse(self) -> Bool { self is :undeclared | :declared(:single) | :ambiguous }
+
+// Returns the map that a collapse gives if no repeat offends.
+fn Fields.one_value_each<K, V: Owned + Copy>(self, rulings: Rulings<K, V>) -> Map<K, V> {
+  claim identical(result.keys(), @forms_of(@key_order()))
+  claim every form: K { result.has(form) == (@values_under(form).size > 0) }
+  claim every form: K {
+    identical(result.get(form), collapsed(@values_under(form), rulings.get(form).rule()))
+  }
+
+  var map = Map<K, V>()
+  for at, form in take @forms() {
+    invariant identical(map.keys(), @forms_of(@key_order())[..at])
+    invariant every other: K {
+      if map.has(other) {
+        identical(map.get(other), collapsed(@values_under(other), rulings.get(other).rule()))
+      }
+    }
+
+    value = @one_value(form, rulings) else panic("a listed key has a value")
+    map[form] = value
+  }
+
+  map
 }
 
 // Returns the value that a key collapses to, if it doesn't offend. It's none if the key is absent.
-fn Fields.one_value<K, V: Owned + Copy>(self, key: K, form: K, rulings: Rulings<K, V>) -> V? {
-  claim (result is none) == (@values_of(key).size == 0)
-  claim identical(result, collapsed(@values_of(key), rulings.get(form).rule()))
+fn Fields.one_value<K, V: Owned + Copy>(self, form: K, rulings: Rulings<K, V>) -> V? {
+  claim (result is none) == (@values_under(form).size == 0)
+  claim identical(result, collapsed(@values_under(form), rulings.get(form).rule()))
 
-  if @count(key) <= 1 { return try @first(key) }
-  :declared(:joinable(join)) = rulings.get(form) else return try @last(key)
+  proof values_are_in_slots(@slots, @matching, form)
+  key_slots = try @index.get(form)
+  last = @field_at(try key_slots.last()).value
+  if key_slots.size == 1 { return last }
+  :declared(rule) = rulings.get(form) else return last
+  :joinable(join) = rule else return last
 
-  values = @all(key)
-  var joined: V = values[0]
-  for at, value in values[1..] {
+  var joined: V = @field_at(key_slots[0]).value
+  for n in 1..key_slots.size {
     // What's been built so far is the join of every value before this one.
-    invariant identical(some(joined), all_joined(@values_of(key)[..at + 1], join))
+    invariant identical(some(joined), all_joined(@values_under(form)[..n], join))
 
-    join(edit joined, value)
+    join(edit joined, @field_at(key_slots[n]).value)
   }
 
-  prove identical(some(joined), collapsed(@values_of(key), rulings.get(form).rule()))
-
+  // The claim's `rule()` is a copy of this rule, and the prover has to be told that they agree.
+  prove identical(some(joined), collapsed(@values_under(form), rule))
+  proof same_rule_collapses_alike(@values_under(form), rule, rulings.get(form).rule())
   joined
+}
+
+// Returns each key's standard form, in the order of their first occurrences.
+fn Fields.forms(self) -> List<K> {
+  claim identical(result, @forms_of(@key_order()))
+  claim every form: K { result.has(form) == (@values_under(form).size > 0) }
+  claim every j in 0..result.size {
+    every i in 0..j { result[i] != result[j] }
+  }
+
+  var forms = List<K>()
+  for key in take @keys() { forms.push(@chosen_form(key) else key) }
+  prove every form: K { forms.has(form) == (@values_under(form).size > 0) } by {
+    forms_are_listed(@sequence(), @matching, form)
+  }
+
+  forms
 }

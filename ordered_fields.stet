@@ -3,7 +3,15 @@
 
 pub module
 
-part matching, rules, rulings, collapse, terms, proofs/slots, proofs/edits, proofs/joins
+part matching
+part rules
+part rulings
+part collapse
+part terms
+part proofs/slots
+part proofs/edits
+part proofs/rulings
+part proofs/collapsing
 
 const stale_index = "the index only has slots that hold a field"
 
@@ -552,4 +560,6 @@ fn Fields.nth_slot(self, key: K, n: Int) -> Size? {
   try (try @key_slots(key)).get(n)
 }
 
-fn Fields.field_at(self, at: Size) -> read Field<K, V> { @slots[at] else panic(stale_index) }
+// This is inline so that its guards are proved where the slot is known to come from the index.
+// Otherwise a user's program that says `must not panic` couldn't collapse.
+inline fn Fields.field_at(self, at: Size) -> read Field<K, V> { @slots[at] else panic(stale_index) }

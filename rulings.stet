@@ -65,29 +65,15 @@ fn Fields.rulings(self, rules: Rules<K, V>) -> Rulings<K, V> {
   if not @matching.is_chosen() { return :exact(rules) }
   var rulings = Map<K, Ruling<V>>()
   for declared, rule in rules {
+    spec done = rules.entry_list()[..rules.size - _rest.size()]
+
+    invariant every form: K {
+      (rulings.get(form) else :undeclared).sums_up(done, @matching, form)
+    }
+
     edit ruling = rulings.get_or_insert(@chosen_form(declared) else declared, :undeclared)
     ruling = ruling.with_rule(rule)
   }
 
   :by_form(rulings)
-}
-
-// The ruling in the terms of `rule_for`, which has no case for an ambiguous key.
-spec fn Ruling.rule(self) -> Rule<V>? {
-  match self {
-    :undeclared => none
-    :declared(rule) => rule
-    :ambiguous => :single
-  }
-}
-
-// The ruling is the one that the rules call for, for the key that has this standard form.
-spec fn Ruling.follows<V, K: Key + Copy + Owned>(
-  self,
-  rules: Rules<K, V>,
-  matching: Matching<K>,
-  form: K,
-) -> Bool {
-  identical(@rule(), rule_in(rules, matching, form))
-    and (self is :declared(:single)) == single_in(rules, matching, form)
 }
