@@ -161,9 +161,7 @@ pub fn Fields.collapse_in_place<K, V: Owned + Copy>(edit self, rules: Rules<K, V
   // The map's keys are standard forms. Adding those would lose the spellings, and would take the
   // form of a form.
   keys = @keys()
-  @slots = []
-  @index = Map()
-  @size = 0
+  @take_slots()
   for at, (_, value) in take map.into_list() {
     invariant identical(@sequence().map(field => field.key), keys[..at])
     invariant identical(@key_order(), keys[..at])
@@ -216,7 +214,7 @@ fn Fields.offending_repeats(self, rulings: Rulings<K, V>) -> List<Repeat<K>> {
 
   // The index has each key's count.
   prove every form: K { indexed_slots(@index, form).size == @values_under(form).size } by {
-    values_are_in_slots(@slots, @matching, form)
+    fields_are_in_slots(@slots, @matching, form)
   }
 
   // The index isn't in order, but it's much the quickest way to see that nothing offends.
@@ -284,7 +282,7 @@ fn Fields.one_value<K, V: Owned + Copy>(self, form: K, rulings: Rulings<K, V>) -
   claim (result is none) == (@values_under(form).size == 0)
   claim identical(result, collapsed(@values_under(form), rulings.get(form).rule()))
 
-  proof values_are_in_slots(@slots, @matching, form)
+  proof fields_are_in_slots(@slots, @matching, form)
   key_slots = try @index.get(form)
   last = @field_at(try key_slots.last()).value
   if key_slots.size == 1 { return last }

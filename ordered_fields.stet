@@ -69,7 +69,7 @@ pub fn Fields.new() -> Fields<K, V> {
   claim result.is_exact()
   claim result.has_few_gaps()
 
-  Fields { slots: [], matching: Matching.exact(), index: Map(), size: 0 }
+  Fields.empty(Matching.exact())
 }
 
 pub fn Fields.of(take pairs: List<(K, V)>) -> Fields<K, V> {
@@ -91,10 +91,21 @@ pub fn Fields.matched_by(take form: fn(K) -> K, take pairs: List<(K, V)> = []) -
   claim every key: K { result.form_of(key) == (old form)(key) }
   claim result.has_few_gaps()
 
-  matching = Matching<K> { choose: standardized(_, form) }
-  var fields = Fields<K, V> { slots: [], matching, index: Map(), size: 0 }
+  var fields = Fields<K, V>.empty(Matching { choose: standardized(_, form) })
   for (key, value) in take pairs { fields.add(key, value) }
   fields
+}
+
+fn Fields.empty(take matching: Matching<K>) -> Fields<K, V> {
+  Fields { slots: [], matching, index: Map(), size: 0 }
+}
+
+// Empties the collection, and returns the slots that it had. This doesn't start again from `empty`,
+// which would copy the choice of form, and a form's arguments may be large.
+fn Fields.take_slots(edit self) -> ignorable List<Field<K, V>?> {
+  @index = Map()
+  @size = 0
+  replace(edit @slots, [])
 }
 
 // Adds a field at the end, whether or not its key is already there.
@@ -131,7 +142,7 @@ pub fn Fields.set(edit self, take key: K, take value: V) {
   spec before = @slots
   spec found = slots_of(before, @matching, form)
   proof places_are_slots(before, @matching, form)
-  proof values_are_in_slots(before, @matching, form)
+  proof fields_are_in_slots(before, @matching, form)
   edit key_slots = @index.get(@chosen_form(key) else key) else return @add(key, value)
   while key_slots.size > 1 {
     invariant 1 <= key_slots.size <= found.size and key_slots.items() == found[..key_slots.size]
@@ -154,11 +165,10 @@ pub fn Fields.set(edit self, take key: K, take value: V) {
 
   edit kept = @slots[key_slots[0]] else panic(stale_index)
   kept.value = value
-  proof others_stay(before, @slots, @matching, form)
-  proof only_slot(@slots, @matching, form, found[0])
   proof other_keys_stay(before, @slots, @matching, form)
+  proof only_slot(@slots, @matching, form, found[0])
   proof if @slots[found[0]] is some(field) { key_set(before, @slots, @matching, field, found[0]) }
-  proof values_are_in_slots(@slots, @matching, form)
+  proof fields_are_in_slots(@slots, @matching, form)
   prove identical(@values_of(old key), [old value])
   @compact_if_sparse()
 }
@@ -180,13 +190,13 @@ pub fn Fields.replace_nth(edit self, key: K, n: Int, take value: V) -> V? {
 
   claim @differs_only_at(key, old self)
 
-  proof values_are_in_slots(@slots, @matching, @form_of(key))
+  proof fields_are_in_slots(@slots, @matching, @form_of(key))
   proof places_are_slots(@slots, @matching, @form_of(key))
   at = try @nth_slot(key, n)
   edit field = @slots[at] else panic(stale_index)
   replaced = replace(edit field.value, value)
   proof all_keys_stay(old @slots, @slots, @matching)
-  proof others_stay(old @slots, @slots, @matching, @form_of(key))
+  proof other_keys_stay(old @slots, @slots, @matching, @form_of(key))
   proof if @slots[at] is some(edited) { field_replaced(old @slots, at, edited) }
   replaced
 }
@@ -214,15 +224,15 @@ pub fn Fields.edit_nth(edit self, key: K, n: Int, change: fn(edit V)) -> Bool {
 
   claim @differs_only_at(key, old self)
 
-  proof values_are_in_slots(@slots, @matching, @form_of(key))
+  proof fields_are_in_slots(@slots, @matching, @form_of(key))
   proof places_are_slots(@slots, @matching, @form_of(key))
   at = @nth_slot(key, n) else return false
   edit field = @slots[at] else panic(stale_index)
   change(edit field.value)
   proof all_keys_stay(old @slots, @slots, @matching)
-  proof others_stay(old @slots, @slots, @matching, @form_of(key))
+  proof other_keys_stay(old @slots, @slots, @matching, @form_of(key))
   proof if @slots[at] is some(edited) { field_replaced(old @slots, at, edited) }
-  proof values_are_in_slots(@slots, @matching, @form_of(key))
+  proof fields_are_in_slots(@slots, @matching, @form_of(key))
   true
 }
 
@@ -242,7 +252,7 @@ pub fn Fields.remove_nth(edit self, key: K, n: Int) -> V? {
   )
   claim @differs_only_at(key, old self)
 
-  proof values_are_in_slots(@slots, @matching, @form_of(key))
+  proof fields_are_in_slots(@slots, @matching, @form_of(key))
   proof places_are_slots(@slots, @matching, @form_of(key))
   form = @chosen_form(key)
   edit key_slots = try @index.get(form else key)
@@ -253,7 +263,6 @@ pub fn Fields.remove_nth(edit self, key: K, n: Int) -> V? {
   proof slot_emptied(old @slots, @matching, @form_of(key), n)
   proof field_removed(old @slots, slots_of(old @slots, @matching, @form_of(key))[n])
   proof other_keys_stay(old @slots, @slots, @matching, @form_of(key))
-  proof others_stay(old @slots, @slots, @matching, @form_of(key))
   @compact_if_sparse()
   field.value
 }
@@ -266,7 +275,7 @@ pub fn Fields.remove(edit self, key: K) -> ignorable List<V> {
   claim @differs_only_at(key, old self)
 
   spec form = @form_of(key)
-  proof values_are_in_slots(@slots, @matching, form)
+  proof fields_are_in_slots(@slots, @matching, form)
   proof if slots_of(@slots, @matching, form).size == 0 {
     key_removed(@slots, @slots, @matching, form)
   }
@@ -296,7 +305,6 @@ pub fn Fields.remove(edit self, key: K) -> ignorable List<V> {
 
   prove slots_of(@slots, @matching, form).size == 0
   proof other_keys_stay(before, @slots, @matching, form)
-  proof others_stay(before, @slots, @matching, form)
   proof key_removed(before, @slots, @matching, form)
   @compact_if_sparse()
   values
@@ -307,10 +315,7 @@ pub fn Fields.retain(edit self, keep: fn(Field<K, V>) -> Bool) {
   claim identical(@sequence(), (old self).sequence().filter(keep))
   claim @has_few_gaps()
 
-  before = replace(edit @slots, [])
-  @index = Map()
-  @size = 0
-  for at, slot in take before {
+  for at, slot in take @take_slots() {
     invariant identical(@sequence(), live((old @slots)[..at]).filter(keep))
 
     if take slot is some(field) and keep(field) { @add(field.key, field.value) }
@@ -388,7 +393,7 @@ pub fn Fields.has(self, key: K) -> Bool {
   claim never panics
   claim result == (@values_of(key).size > 0)
 
-  proof values_are_in_slots(@slots, @matching, @form_of(key))
+  proof fields_are_in_slots(@slots, @matching, @form_of(key))
   @key_slots(key) is not none
 }
 
@@ -397,7 +402,7 @@ pub fn Fields.count(self, key: K) -> Size {
   claim never panics
   claim result == @values_of(key).size
 
-  proof values_are_in_slots(@slots, @matching, @form_of(key))
+  proof fields_are_in_slots(@slots, @matching, @form_of(key))
   @key_slots(key)?.size else 0
 }
 
@@ -414,7 +419,7 @@ pub fn Fields.last(self, key: K) -> read V? {
   claim never panics
   claim identical(result, @values_of(key).last())
 
-  proof values_are_in_slots(@slots, @matching, @form_of(key))
+  proof fields_are_in_slots(@slots, @matching, @form_of(key))
   key_slots = try @key_slots(key)
   @field_at(try key_slots.last()).value
 }
@@ -425,7 +430,7 @@ pub fn Fields.nth(self, key: K, n: Int) -> read V? {
   claim never panics
   claim identical(result, @values_of(key).get(n))
 
-  proof values_are_in_slots(@slots, @matching, @form_of(key))
+  proof fields_are_in_slots(@slots, @matching, @form_of(key))
   @field_at(try @nth_slot(key, n)).value
 }
 
@@ -436,7 +441,7 @@ pub fn Fields.all(self, key: K) -> List<read V> {
   claim result.size == @values_of(key).size
   claim every n in 0..result.size { identical(result[n], @values_of(key)[n]) }
 
-  proof values_are_in_slots(@slots, @matching, @form_of(key))
+  proof fields_are_in_slots(@slots, @matching, @form_of(key))
   var values = List<read V>()
   key_slots = @key_slots(key) else return values
   for at in key_slots { values.push(@field_at(at).value) }
@@ -496,7 +501,7 @@ pub fn Fields.keys(self) -> List<K> {
   prove every key: K {
     slots_of(@slots, @matching, @form_of(key)).size == @values_of(key).size
   } by {
-    values_are_in_slots(@slots, @matching, @form_of(key))
+    fields_are_in_slots(@slots, @matching, @form_of(key))
   }
 
   prove every key: K { keys.has(key) == (@fields_of(key).first()?.key == key) } by {

@@ -101,7 +101,7 @@ pub fn Fields.put(edit self, take key: K, take value: V, rules: Rules<K, V>) fai
 
   claim @differs_only_at(old key, old self)
 
-  proof values_are_in_slots(@slots, @matching, @form_of(key))
+  proof fields_are_in_slots(@slots, @matching, @form_of(key))
   proof places_are_slots(@slots, @matching, @form_of(key))
   count = @count(key)
   if count == 0 { return @add(key, value) }

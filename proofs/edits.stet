@@ -98,7 +98,8 @@ proof fn key_set<K: Key + Owned, V>(
   key_removed(before[first + 1..], after[first + 1..], matching, matching.form_of(field.key))
 }
 
-proof fn others_stay<K: Key + Owned, V>(
+// An edit to the slots of one key leaves the other keys' fields, and their slots, as they were.
+proof fn other_keys_stay<K: Key + Owned, V>(
   before: [Field<K, V>?],
   after: [Field<K, V>?],
   matching: Matching<K>,
@@ -112,9 +113,14 @@ proof fn others_stay<K: Key + Owned, V>(
   }
 
   claim identical(others_in(live(after), matching, form), others_in(live(before), matching, form))
+  claim every other: K {
+    if other != form {
+      slots_of(after, matching, other) == slots_of(before, matching, other)
+    }
+  }
 
   if before.size > 0 {
-    others_stay(before[..before.size - 1], after[..after.size - 1], matching, form)
+    other_keys_stay(before[..before.size - 1], after[..after.size - 1], matching, form)
   }
 }
 

@@ -42,26 +42,6 @@ proof fn all_keys_stay<K: Key + Owned, V>(
   }
 }
 
-proof fn other_keys_stay<K: Key + Owned, V>(
-  before: [Field<K, V>?],
-  after: [Field<K, V>?],
-  matching: Matching<K>,
-  form: K,
-) {
-  require before.size == after.size
-  require every at in 0..before.size {
-    identical(before[at], after[at])
-      or (holds(before[at], matching, form)
-        and (after[at] is none or holds(after[at], matching, form)))
-  }
-
-  claim every other: K {
-    if other != form {
-      slots_of(after, matching, other) == slots_of(before, matching, other)
-    }
-  }
-}
-
 proof fn only_slot<K: Key + Owned, V>(
   slots: [Field<K, V>?],
   matching: Matching<K>,
@@ -85,21 +65,6 @@ proof fn slot_emptied<K: Key + Owned, V>(
 }
 
 // Reading a key's slots gives what a search of the plain list would.
-proof fn values_are_in_slots<K: Key + Owned, V>(
-  slots: [Field<K, V>?],
-  matching: Matching<K>,
-  form: K,
-) {
-  spec values = values_in(live(slots), matching, form)
-  spec found = slots_of(slots, matching, form)
-  claim values.size == found.size
-  claim every n in 0..found.size {
-    slots[found[n]] is some(field) and identical(field.value, values[n])
-  }
-
-  if slots.size > 0 { values_are_in_slots(slots[..slots.size - 1], matching, form) }
-}
-
 proof fn fields_are_in_slots<K: Key + Owned, V>(
   slots: [Field<K, V>?],
   matching: Matching<K>,
