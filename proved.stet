@@ -1,4 +1,6 @@
-// This file is only here for its proofs, which use the package as a caller would.
+// This file is only here for its proofs, which use the package as a caller would. After the
+// stand-ins, its sections follow those of "What's proved" in README.md. Most of those promises are
+// claims on the calls themselves, so each section says where they are, and then proves the rest.
 //
 // The calls that run a caller's closure or join panic if that does. So they claim `never panics`
 // here, where the code is known. The other calls claim it themselves, for forms that don't panic.
@@ -8,6 +10,9 @@ import ./ordered_fields {
 }
 
 pub type Headers = Fields<Text, Text>
+
+// ---- Stand-ins ----
+// These take the place of a caller's own forms and joins.
 
 // A stored function is proved for the ones that the package stores. So these make collections with
 // no form, with the ready-made one, and with one that could give any answer.
@@ -26,6 +31,25 @@ pub fn with_any_form(take forms: Map<Int, Int>, take pairs: List<(Int, Int)>) ->
 }
 
 fn form_in(key: Int, forms: Map<Int, Int>) -> Int { forms.get(key) else key }
+
+// This stores a join that could give any answer.
+pub fn any_join(take answers: Map<(Int, Int), Int>) -> Rule<Int> {
+  :joinable(look_up(_, _, answers))
+}
+
+fn look_up(edit earlier: Int, later: Int, answers: Map<(Int, Int), Int>) {
+  earlier = answers.get((earlier, later)) else earlier
+}
+
+// No rule that was declared for another spelling covers the key.
+pub spec fn has_no_rival(fields: Headers, key: Text, rules: Rules<Text, Text>) -> Bool {
+  every declared, _ in rules { declared == key or not fields.matches(declared, key) }
+}
+
+// ---- Matching ----
+// How keys match is claimed by `new`, `of`, `matched_by` and the type `Fields`, in
+// ordered_fields.stet, and by `headers` above. Which rule a key has is claimed by `rule_in`, in
+// terms.stet.
 
 // No spelling of a name hides a value that another spelling finds.
 pub fn read_by_both(fields: Headers, a: Text, b: Text, n: Int) -> Bool {
@@ -50,14 +74,38 @@ pub fn put_past_single(
   fields.put(sent, 0, rules)
 }
 
+// Nor does a collapse let one through.
 pub fn collapse_past_single(fields: Fields<Int, Int>, declared: Int, rules: Rules<Int, Int>) {
   claim if rules.get(declared) is some(:single) and fields.values_of(declared).size > 1 { fails }
 
   _ = fields.collapse(rules)
 }
 
-// A function that takes a closure is proved for the closures that the package gives it, so these
-// two give it ones that could do anything.
+// ---- Reading ----
+// Each call that reads claims its result, in ordered_fields.stet.
+
+// A message that's written out by a loop over `iter` has every field, in order.
+pub fn written_out(fields: Headers) -> List<Field<Text, Text>> {
+  claim result == fields.sequence()
+
+  var written = List<Field<Text, Text>>()
+  for field in fields.iter() { written.push(field) }
+  written
+}
+
+// `==` goes by the fields and their order alone.
+pub fn are_equal(a: Headers, b: Headers) -> Bool {
+  claim result == (a.sequence() == b.sequence())
+
+  a == b
+}
+
+// ---- Editing ----
+// Each edit claims the sequence that it leaves, and the type `Fields` claims the limit on gaps, in
+// ordered_fields.stet.
+
+// A function that takes a closure is proved for the closures that the package gives it. So this and
+// `change_to_any` give it ones that could do anything.
 pub fn keep_any(edit fields: Fields<Int, Int>, kept: [Field<Int, Int>]) {
   claim never panics
   claim fields.sequence() == (old fields).sequence().filter(field => kept.has(field))
@@ -84,30 +132,70 @@ pub fn change_to_any(edit fields: Fields<Int, Int>, key: Int, n: Int, changed: I
   given
 }
 
-// A message that's written out by a loop over `iter` has every field, in order.
-pub fn written_out(fields: Headers) -> List<Field<Text, Text>> {
-  claim result == fields.sequence()
+// A caller can prove that editing one key leaves each other key's values alone, with no steps of
+// its own, and for its own types too.
+pub type Name = host | accept | other(Text)
+pub data Upload { file_name: Text?, bytes: List<u8> }
 
-  var written = List<Field<Text, Text>>()
-  for field in fields.iter() { written.push(field) }
-  written
+pub fn set_host(edit fields: Fields<Name, Upload>, take upload: Upload) {
+  claim fields.matches(:host, :accept)
+    or fields.values_of(:accept) == (old fields).values_of(:accept)
+
+  fields.set(:host, upload)
 }
 
-pub fn are_equal(a: Headers, b: Headers) -> Bool {
-  claim result == (a.sequence() == b.sequence())
+// ---- Putting ----
+// `put` claims when it refuses a field and why, and the sequence that it leaves, in rules.stet.
 
-  a == b
+// A refused field runs no join, and a joinable one is joined on to its key's last value. `put`
+// can't claim that value itself, since its V may not be copyable.
+pub fn put_by_any(edit fields: Fields<Int, Int>, key: Int, value: Int, rules: Rules<Int, Int>) {
+  claim never panics
+  claim if fails { look_up never called }
+  spec values = (old fields).values_of(key)
+  claim if (old fields).rule_for(key, rules) is some(:joinable(join))
+      and values.last() is some(last) {
+    fields.values_of(key).last() == all_joined([last, value], join)
+  }
+
+  fields.put(key, value, rules)
+
+  // This is the claim in terms of `last`, which reads the very slot that `put` edited, where
+  // `values_of` searches the whole sequence. Without it, the proof needs the prover's longer
+  // search.
+  prove if fields.rule_for(key, rules) is some(:joinable(join))
+      and (old fields).last(key) is some(last) {
+    fields.last(key) == all_joined([last, value], join)
+  }
 }
 
-// This stores a join that could give any answer.
-pub fn any_join(take answers: Map<(Int, Int), Int>) -> Rule<Int> {
-  :joinable(look_up(_, _, answers))
+// With `joined_by`, that's the last text, the separator and the new text.
+pub fn put_text(
+  edit fields: Headers,
+  key: Text,
+  value: Text,
+  separator: Str,
+  take rules: Rules<Text, Text>,
+) {
+  spec values = (old fields).values_of(key)
+  claim if has_no_rival(old fields, key, old rules) and values.last() is some(last) {
+    fields.values_of(key).last() is some(joined) and joined == last + separator + value
+  }
+
+  rules[key] = joined_by(separator)
+
+  // With no rival, the key is held to the rule that was just declared.
+  prove if has_no_rival(fields, key, old rules) {
+    identical(fields.rule_for(key, rules), rules.get(key))
+  }
+
+  fields.put(key, value, rules)
 }
 
-fn look_up(edit earlier: Int, later: Int, answers: Map<(Int, Int), Int>) {
-  earlier = answers.get((earlier, later)) else earlier
-}
+// ---- Collapsing ----
+// `collapse` claims when it fails, its repeats and its map, in collapse.stet.
 
+// A joinable key gets all of its values, joined from first to last by any join of its own.
 pub fn collapse_by_any(fields: Fields<Int, Int>, rules: Rules<Int, Int>) -> Map<Int, Int>? {
   claim never panics
   claim every key: Int {
@@ -122,6 +210,31 @@ pub fn collapse_by_any(fields: Fields<Int, Int>, rules: Rules<Int, Int>) -> Map<
   fields.collapse(rules) catch _ { return none }
 }
 
+// A key that's `joined_by` a separator loses none of its text, whatever the other keys' rules are.
+pub fn collapse_texts(
+  fields: Headers,
+  key: Text,
+  separator: Str,
+  take rules: Rules<Text, Text>,
+) -> Map<Text, Text> {
+  spec values = fields.values_of(key)
+  claim if succeeds
+      and has_no_rival(fields, key, old rules)
+      and values.size > 0
+      and fits_in_text(values.join(separator)) {
+    result.get(fields.form_of(key)) is some(joined) and joined == values.join(separator)
+  }
+
+  proof if fits_in_text(values.join(separator)) { joined_by_keeps_every_text(values, separator) }
+  rules[key] = joined_by(separator)
+
+  fields.collapse(rules)
+}
+
+// ---- Collapsing in place ----
+// `collapse_in_place` claims that it agrees with `collapse`, in collapse.stet.
+
+// A refusal in place runs no join either.
 pub fn collapse_in_place_by_any(edit fields: Fields<Int, Int>, rules: Rules<Int, Int>) {
   claim never panics
   claim if fails { look_up never called }
@@ -161,82 +274,4 @@ pub fn collapse_to_forward(edit fields: Headers, rules: Rules<Text, Text>) {
   }
 
   fields.collapse_in_place(rules)
-}
-
-// No rule that was declared for another spelling covers the key.
-pub spec fn has_no_rival(fields: Headers, key: Text, rules: Rules<Text, Text>) -> Bool {
-  every declared, _ in rules { declared == key or not fields.matches(declared, key) }
-}
-
-// A key that's `joined_by` a separator loses none of its text, whatever the other keys' rules are.
-pub fn collapse_texts(
-  fields: Headers,
-  key: Text,
-  separator: Str,
-  take rules: Rules<Text, Text>,
-) -> Map<Text, Text> {
-  spec values = fields.values_of(key)
-  claim if succeeds
-      and has_no_rival(fields, key, old rules)
-      and values.size > 0
-      and fits_in_text(values.join(separator)) {
-    result.get(fields.form_of(key)) is some(joined) and joined == values.join(separator)
-  }
-
-  proof if fits_in_text(values.join(separator)) { joined_by_keeps_every_text(values, separator) }
-  rules[key] = joined_by(separator)
-
-  fields.collapse(rules)
-}
-
-// `put` can't claim the joined value itself, since its V may not be copyable.
-pub fn put_by_any(edit fields: Fields<Int, Int>, key: Int, value: Int, rules: Rules<Int, Int>) {
-  claim never panics
-  claim if fails { look_up never called }
-  spec values = (old fields).values_of(key)
-  claim if (old fields).rule_for(key, rules) is some(:joinable(join))
-      and values.last() is some(last) {
-    fields.values_of(key).last() == all_joined([last, value], join)
-  }
-
-  fields.put(key, value, rules)
-  prove if fields.rule_for(key, rules) is some(:joinable(join))
-      and (old fields).last(key) is some(last) {
-    fields.last(key) == all_joined([last, value], join)
-  }
-}
-
-pub fn put_text(
-  edit fields: Headers,
-  key: Text,
-  value: Text,
-  separator: Str,
-  take rules: Rules<Text, Text>,
-) {
-  spec values = (old fields).values_of(key)
-  claim if has_no_rival(old fields, key, old rules) and values.last() is some(last) {
-    fields.values_of(key).last() is some(joined) and joined == last + separator + value
-  }
-
-  rules[key] = joined_by(separator)
-  prove if has_no_rival(fields, key, old rules) {
-    identical(fields.rule_for(key, rules), rules.get(key))
-  }
-
-  fields.put(key, value, rules)
-  prove if has_no_rival(old fields, key, old rules) and (old fields).last(key) is some(last) {
-    fields.last(key) is some(joined) and joined == last + separator + value
-  }
-}
-
-// A caller can prove that editing one key leaves each other key's values alone, with no steps of
-// its own, and for its own types too.
-pub type Name = host | accept | other(Text)
-pub data Upload { file_name: Text?, bytes: List<u8> }
-
-pub fn set_host(edit fields: Fields<Name, Upload>, take upload: Upload) {
-  claim fields.matches(:host, :accept)
-    or fields.values_of(:accept) == (old fields).values_of(:accept)
-
-  fields.set(:host, upload)
 }
