@@ -102,7 +102,10 @@ fn Fields.empty(take matching: Matching<K>) -> Fields<K, V> {
 
 // Empties the collection, and returns the slots that it had. This doesn't start again from `empty`,
 // which would copy the choice of form, and a form's arguments may be large.
-fn Fields.take_slots(edit self) -> ignorable List<Field<K, V>?> {
+//
+// It's inline so that it's only checked where it's used. By itself, it makes the proofs of a
+// program that never calls it assume that a form returns.
+inline fn Fields.take_slots(edit self) -> ignorable List<Field<K, V>?> {
   @index = Map()
   @size = 0
   replace(edit @slots, [])
