@@ -1,10 +1,13 @@
 # ordered_fields
-A sequence of keyed fields in which keys may repeat, such as a message's headers or a submitted form.
-It keeps every field in order, finds a key's occurrences without a search, and collapses to an
-ordinary map by the rules that you declare for each key. Keys can match in any spelling, as header
-names do, while each field keeps the spelling that was sent.
+This package holds a sequence of keyed fields in which keys may repeat, such as a message's headers
+or a submitted form. It keeps every field in order, and finds a key's occurrences without a search.
+When you want one value for each key, it *collapses* the fields to an ordinary map by the rules that
+you declare, or tells you which repeats stand in the way.
 
-Add it to a program with `stet add PATH/TO/THIS/FOLDER local/ordered_fields`.
+## Getting started
+Add the package to a program with `stet add PATH/TO/THIS/FOLDER local/ordered_fields`. Then declare
+what each key does about its repeats, add the fields as they arrive, and collapse them. The comments
+here show what this program prints.
 
 ```stet
 import local/ordered_fields { Fields, Rules, header_form, joined_by }
@@ -35,37 +38,12 @@ fn main() {
 }
 ```
 
-demo/main.stet is a longer program that uses the package.
-
-## Matching keys
-A collection from `Fields.new` or `Fields.of` matches keys exactly. `Fields.matched_by` takes a named
-function that turns a key into its *standard form*, and two keys then match when their forms are
-equal. `header_form` lowers A to Z and changes nothing else. Your own can be for any type of key.
-
-- Every call that names a key takes any matching spelling, and matching keys count as one key.
-- A field keeps the spelling that it was added with. `iter`, `list`, `occurrences` and `retain` show
-  it, `==` compares it, and `keys()` spells each key as its first remaining occurrence does.
-- A collapsed map, `Duplicate` and `Repeats` name a key by its standard form. But
-  `collapse_in_place` leaves each key spelled as its first occurrence was.
-- A collapsed map matches exactly, so look a key up there by its standard form. Among headers, its
-  `get("Host")` gives none even if "Host" was sent. Write `get("host")` or `get(header_form(name))`.
-- Names aren't checked or trimmed, so "Host" with a space after it isn't "Host", and a rule for one
-  doesn't cover the other. Refuse a malformed name before you add it.
-- The form of a form is never used. If your function would change its own result, then a key from a
-  collapsed map or a failure won't find its fields in the collection.
-- The choice lasts through every edit, and a copy has it too. `==` ignores it.
+`matched_by(header_form)` makes "Host" and "HOST" one key, whose *standard form* is "host". For keys
+that have to be equal to match, use `Fields.new()`. demo/main.stet is a longer program.
 
 ## Calls
-Keys can be of any type that a Map's can, if it can be copied and holds no borrow. Values can be of
-any type that holds no borrow and may be dropped. But `list`, `collapse` and `collapse_in_place` make
-copies, so they don't compile for values that can't be copied, such as a `unique type`. Read those
-with `iter`, or take them out with `remove`. `==` needs values that can be compared. A value that
-`put` refuses, or that `replace_nth` has no place for, is dropped.
-
 A key's occurrences are numbered from 0. In the costs, n is the number of fields and k the number
-with that key. With a form, r is the number of rules, and otherwise it's 0. An edit's cost is
-amortized. A call that names a key also takes the time to find its form and hash it, and a call that
-costs n or r may do that for every key. With a form, a collapse copies the rules once.
+with that key. In a collection from `matched_by`, r is the number of rules, and otherwise it's 0.
 
 | Call | What it does | Cost |
 |-|-|-|
@@ -88,6 +66,17 @@ costs n or r may do that for every key. With a form, a collapse copies the rules
 | `collapse_in_place(rules)` | Leaves each key with one field, with that Map's value and in its order. Or it fails as `collapse` does, and changes nothing. | n + r |
 | `==` | Says whether two have the same fields in the same order. | n |
 
+Keys can be of any type that a Map's can, if it can be copied and holds no borrow. Values can be of
+any type that holds no borrow and may be dropped. But `list`, `collapse` and `collapse_in_place` make
+copies, so they don't compile for values that can't be copied, such as a `unique type`. Read those
+with `iter`, or take them out with `remove`. `==` needs values that can be compared. A value that
+`put` refuses, or that `replace_nth` has no place for, is dropped.
+
+### Costs
+An edit's cost is amortized. A call that names a key also takes the time to find its standard form
+and hash it, and a call that costs n or r may do that for every key. In a collection from
+`matched_by`, a collapse builds one table of the rules.
+
 test/large.stet times the main calls on a million fields, and on a million spellings of one key. Each
 took under half a second in all, except that collapsing a million different keys in place took one.
 
@@ -100,12 +89,8 @@ took under half a second in all, except that collapsing a million different keys
 
 ## Rules
 `Rules` is a Map from keys to rules, which only `put`, `collapse` and `collapse_in_place` look at. A
-collection doesn't remember them, so its keys can repeat again after it's collapsed in place.
-
-A rule only matters when its key repeats. It covers every key that matches its own, so one for "Host"
-covers "HOST" among headers. If two or more rules match the same key, that key may not repeat, even if
-they agree. It's single if any of them says so, and otherwise it's *ambiguous*. But a second rule for
-the very same spelling replaces the first, as in any Map.
+collection doesn't remember them, so its keys can repeat again after it's collapsed in place. A rule
+only matters when its key repeats.
 
 | Rule | `put` of a key that's there | `collapse` of a repeated key |
 |-|-|-|
@@ -113,7 +98,9 @@ the very same spelling replaces the first, as in any Map.
 | `:replaceable` | Does what `set` does. | Takes the last value. |
 | `joined_by(separator)` for text, or `:joinable(f)` | Joins the value on to the last occurrence. | Joins the values from first to last. |
 | No rule | Adds the field. | Fails with `Repeats`. |
-| More than one rule | Fails with `Duplicate`. | Fails with `Repeats`. |
+
+Some keys have to repeat and can't be joined, such as Set-Cookie. Take their values out with `remove`
+before you collapse.
 
 Where a join's grouping matters, `put` can lead to a different collapsed value than `add`, since it
 joins on to the last occurrence. With n: 0, n: 8 and a join that averages, adding 16 collapses to 10,
@@ -122,6 +109,13 @@ but putting it collapses to 6. Grouping doesn't matter to `joined_by`.
 A collapse looks for offending repeats first, so one that fails runs none of your joins. In any other,
 a join that panics, as a sum does if it overflows, stops the program.
 
+### Several rules for one key
+A rule covers every key that matches its own, so one for "Host" covers "HOST" among headers. A key
+that two or more rules cover may not repeat, even if they agree, so `put` and `collapse` refuse it as
+they would a single key. It's called single if any of those rules says so, and otherwise *ambiguous*.
+But a second rule for the very same spelling replaces the first, as in any Map.
+
+### Failures
 `Repeats.repeats` gives each offending key, its count and the reason. `Duplicate` gives the refused
 key, which is single unless the failure says `is_ambiguous`.
 
@@ -131,25 +125,39 @@ key, which is single unless the failure says `is_ambiguous`.
 | `is_ambiguous` | cookie occurs 2 times, but has more than one rule | cookie has more than one rule, so may occur only once |
 | Neither | via occurs 2 times, but has no rule | It isn't refused. |
 
-Some keys have to repeat and can't be joined, such as Set-Cookie. Take their values out with `remove`
-before you collapse.
+A failure's message has keys that came from the sender. `Log.line` escapes them, and `Console.print`
+doesn't.
 
-A failure's message has the standard forms of the keys that were sent. `Log.line` escapes them, and
-`Console.print` doesn't.
+## Matching keys
+A collection from `Fields.new` or `Fields.of` matches keys exactly, so there a rule for "host" does
+nothing about "HOST". `Fields.matched_by` takes a named function that turns a key into its standard
+form, and two keys then match when their forms are equal. `header_form` lowers A to Z and changes
+nothing else. Your own function can be for any type of key.
+
+- Every call that names a key takes any matching spelling, and matching keys count as one key.
+- The choice of form lasts through every edit, and a copy has it too. `==` ignores it.
+- A field keeps the spelling that it was added with. `iter`, `list`, `occurrences` and `retain` show
+  it, and `==` compares it. `keys()` and `collapse_in_place` spell each key as its first remaining
+  occurrence does.
+- A collapsed map, `Duplicate` and `Repeats` name a key by its standard form.
+- A collapsed map matches exactly. Among headers, its `get("Host")` gives none even if "Host" was
+  sent. Write `get("host")` or `get(header_form(name))`.
+- Names aren't checked or trimmed, so "Host" with a space after it isn't "Host", and a rule for one
+  doesn't cover the other. Refuse a malformed name before you add it.
+- The form of a form is never used. If your function would change its own result, then a key from a
+  collapsed map or a failure won't find its fields in the collection.
 
 ## What's proved
-Matching keys count as one key in all of these. Keys that don't match are separate, so in a collection
-from `new` or `of`, a rule for "host" does nothing about "HOST".
+The compiler proves each of these, within the limits that follow them. proved.stet has a section for
+each group, which leads to its claims.
 
 **Matching**
 - With `matched_by`, two keys match when your function gives both the same standard form. With `new`
   and `of`, they have to be equal. No edit changes that.
 - Any two matching spellings find the same values.
-- A key's rule is the one that was declared for a matching key. If there are several, the key may
-  not repeat.
+- A key is held to the rules that cover it, and no others, as "Several rules for one key" says.
 - If you declare a key single, `put` and `collapse` refuse a repeat of it in any matching spelling.
-- A failure marks a key as single exactly when a rule that covers it says single, and as ambiguous
-  exactly when several cover it and none says single. Putting that into words is only tested.
+- A failure marks a key as single or as ambiguous exactly when it is.
 
 **Reading**
 - `first`, `last`, `nth`, `all`, `occurrences`, `has`, `count`, `size`, `is_empty` and `list` give
@@ -167,16 +175,18 @@ from `new` or `of`, a rule for "host" does nothing about "HOST".
   changes nothing else.
 - Editing one key, with `put` too, leaves all other fields as they were, in the same relative order.
   So every other key has the values that it had.
-- `put` refuses a field exactly when its key is already there, and is single or has more than one
-  rule. It then names that key's standard form, changes nothing and runs no join.
-- Otherwise `put` does what the table of rules says. A replaced value takes the key's first place. A
-  joined one goes on to the last occurrence, which stays in its place, as the earlier ones do.
 - A removed field leaves a gap in memory, but the gaps never outnumber the fields.
 
+**Putting**
+- `put` refuses a field exactly when its key is already there, and is single or ambiguous. It then
+  names that key's standard form, changes nothing and runs no join.
+- Otherwise `put` does what the table of rules says. A replaced value takes the key's first place. A
+  joined one goes on to the last occurrence, which stays in its place, as the earlier ones do.
+
 **Collapsing**
-- It fails exactly when a repeated key is single, has no rule or has more than one. It then lists
-  the standard forms of those keys and no others, each once and in the order of `keys()`, with its
-  count and its reason.
+- It fails exactly when a repeated key is single, is ambiguous or has no rule. It then lists the
+  standard forms of those keys and no others, each once and in the order of `keys()`, with its count
+  and its reason.
 - If it fails, it has run no join.
 - Otherwise the map has every key's standard form and no others, in the order of `keys()`.
 - It never joins the values of a key that wasn't declared joinable. A replaceable key gets its last
@@ -206,10 +216,11 @@ out.
 - `header_form` is proved to be Stet's `lower_ascii`.
 
 ### What's only tested
-- The messages of failures, `retain` with a closure that has state, and values that can't be copied.
-- That each call returns. The claims say what's true once it has.
-- The costs, apart from the limit on gaps. test/costs.stet checks that a call on one key isn't slowed
-  by the other fields, however many or long they are, with a form or without.
+- The wording of failures is only tested, and so are `retain` with a closure that has state and values
+  that can't be copied.
+- It's only tested that each call returns. The claims say what's true once it has.
+- The costs are only tested, apart from the limit on gaps. test/costs.stet checks that a call on one
+  key isn't slowed by the other fields, however many or long they are, with a form or without.
 
 tests/model.tests also runs generated edits, under generated forms, on both the package and a plain
 list, and compares every read and collapse after each one. tests/matching.tests respells generated
