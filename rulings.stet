@@ -29,6 +29,10 @@ fn Fields.ruling_for(self, key: K, rules: Rules<K, V>) -> Ruling<V> {
   from rules
   claim result.follows(rules, @matching, @form_of(key))
 
+  // These follow, but save the proof of a caller of `put` from having to find them.
+  claim if result is :declared(rule) { identical(some(rule), @rule_for(key, rules)) }
+  claim @matching.is_chosen() or identical(result.rule(), rules.get(key))
+
   if not @matching.is_chosen() { return exact_ruling(key, rules) }
   form = @chosen_form(key) else key
   var ruling: Ruling<V> = :undeclared
