@@ -289,12 +289,14 @@ fn Fields.one_value<K, V: Owned + Copy>(self, form: K, rulings: Rulings<K, V>) -
   :declared(rule) = rulings.get(form) else return last
   :joinable(join) = rule else return last
 
-  var joined: V = @field_at(key_slots[0]).value
-  for n in 1..key_slots.size {
+  // Where the fields are far apart, it's quicker to find them all before joining any.
+  values = @all_under(form)
+  var joined: V = values[0]
+  for n in 1..values.size {
     // What's been built so far is the join of every value before this one.
     invariant identical(some(joined), all_joined(@values_under(form)[..n], join))
 
-    join(edit joined, @field_at(key_slots[n]).value)
+    join(edit joined, values[n])
   }
 
   // The claim's `rule()` is a copy of this rule, and the prover has to be told that they agree.

@@ -444,9 +444,19 @@ pub fn Fields.all(self, key: K) -> List<read V> {
   claim result.size == @values_of(key).size
   claim every n in 0..result.size { identical(result[n], @values_of(key)[n]) }
 
-  proof fields_are_in_slots(@slots, @matching, @form_of(key))
+  @all_under(@chosen_form(key) else key)
+}
+
+// The same for a key that's named by its standard form.
+fn Fields.all_under(self, form: K) -> List<read V> {
+  from self
+  claim never panics
+  claim result.size == @values_under(form).size
+  claim every n in 0..result.size { identical(result[n], @values_under(form)[n]) }
+
+  proof fields_are_in_slots(@slots, @matching, form)
   var values = List<read V>()
-  key_slots = @key_slots(key) else return values
+  key_slots = @index.get(form) else return values
   for at in key_slots { values.push(@field_at(at).value) }
   values
 }

@@ -122,6 +122,8 @@ spec fn live<K, V>(slots: [Field<K, V>?]) -> List<Field<K, V>> { slots.filter_ma
 
 // The terms below name a key by its standard form.
 
+spec fn Fields.values_under(self, form: K) -> List<V> { values_in(@sequence(), @matching, form) }
+
 spec fn Matching.form_of(self, key: K) -> K { @returned_form(key) else key }
 
 // Only claims use this. It's none if no form was chosen. To a proof it's also none if the user's

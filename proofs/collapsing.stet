@@ -17,9 +17,6 @@ proof fn same_rule_collapses_alike<V: Owned + Copy>(values: [V], a: Rule<V>?, b:
   claim identical(collapsed(values, a), collapsed(values, b))
 }
 
-// This is `values_of`, for a key that's named by its standard form.
-spec fn Fields.values_under(self, form: K) -> List<V> { values_in(@sequence(), @matching, form) }
-
 // This is `offends`, for a key that's named by its standard form and the rulings in place of the
 // rules.
 spec fn Fields.offends_under(self, form: K, rulings: Rulings<K, V>) -> Bool {
